@@ -1,0 +1,17 @@
+// Streets for tests to use.
+import ./fence { Fence }
+import ./street { Household, Street }
+
+// House 0 sees houses 1 and 2 but not house 3, whose duck it would like best.
+//
+//     | 0 gnome | 2 flamingo |
+//          | 1 fountain | 3 duck |
+pub fn four_houses(hedges: List<Fence> = [], spare_hedges: Size = 0) -> Street {
+  households = [
+    Household { has: :gnome, ranking: [:duck, :flamingo, :fountain, :gnome] },
+    Household { has: :fountain, ranking: [:fountain, :gnome, :duck, :flamingo] },
+    Household { has: :flamingo, ranking: [:duck, :flamingo, :gnome, :fountain] },
+    Household { has: :duck, ranking: [:gnome, :duck, :fountain, :flamingo] },
+  ]
+  Street.of(households, hedges, spare_hedges) else panic("the sample isn't a street")
+}
