@@ -1,6 +1,7 @@
 // A street at one moment: what stands in each garden, what each household can see, and who's green.
 import ./fence { Fence, are_neighbors }
 import ./ornament { Ornament, are_all_different, place_in }
+import ./rings
 
 // A house and its garden, as a puzzle begins.
 pub data Household { has: Ornament, ranking: List<Ornament> }
@@ -101,4 +102,64 @@ pub fn Street.is_at_peace(self) -> Bool {
   }
 
   true
+}
+
+// Where each household points. One that's content points at itself.
+pub fn Street.pointers(self) -> List<Size> {
+  claim result.size == @size() and rings.stay_on_street(result)
+  claim every house in 0..@size() { result[house] == @best_in_view(house) }
+
+  List.filled_by(@size(), house => @best_in_view(house))
+}
+
+pub fn Street.rings(self) -> List<List<Size>> { rings.all_in(@pointers()) }
+
+pub spec fn Street.is_settled(self) -> Bool {
+  every house in 0..@size() { not rings.is_on_ring(@pointers(), house) }
+}
+
+// The rule for automatic trades. Each member of a closed ring gets the ornament that it pointed at,
+// which it ranks higher than its own, and nothing else changes.
+pub spec fn is_trade(before: Street, after: Street) -> Bool {
+  identical(after.rankings, before.rankings)
+    and after.hedges == before.hedges
+    and after.spare_hedges == before.spare_hedges
+    and every house in 0..before.size() {
+      (had, has) = (before.ornaments[house], after.ornaments[house])
+      if rings.is_on_ring(before.pointers(), house) {
+        has == before.ornaments[before.best_in_view(house)]
+          and before.place(house, has) < before.place(house, had)
+      } else {
+        has == had
+      }
+    }
+}
+
+// No ornament is lost, and none comes from nowhere.
+pub spec fn has_same_ornaments(before: Street, after: Street) -> Bool {
+  (every house in 0..before.size() { after.ornaments.has(before.ornaments[house]) })
+    and (every house in 0..after.size() { before.ornaments.has(after.ornaments[house]) })
+}
+
+// The street once every closed ring has traded, all at once. It's none if there's no ring.
+pub fn Street.after_trade(self) -> Street? {
+  claim (result is none) == @is_settled()
+  claim if result is some(after) { is_trade(self, after) and has_same_ornaments(self, after) }
+
+  pointers = @pointers()
+  suppliers = rings.suppliers(pointers)
+  if every house in 0..@size() { suppliers[house] == house } { return none }
+
+  prove every later in 0..@size() {
+    every earlier in 0..later { suppliers[earlier] != suppliers[later] }
+  } by {
+    rings.suppliers_differ(pointers, earlier, later)
+  }
+
+  ornaments = suppliers.map(supplier => @ornaments[supplier])
+  prove every house in 0..@size() { ornaments.has(@ornaments[house]) } by {
+    rings.has_receiver(pointers, house)
+  }
+
+  Street { ..self, ornaments }
 }

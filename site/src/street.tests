@@ -35,3 +35,19 @@ test "a street that makes no sense is refused" {
   expect Street.of([first, second], [between, between], 0) is none
   expect Street.of([first, second], [Fence { low: 1, high: 2 }], 0) is none
 }
+
+test "a ring of three trades at once, and whoever points into it keeps what they had" {
+  households = [
+    Household { has: :gnome, ranking: [:fountain, :gnome, :flamingo, :duck] },
+    Household { has: :fountain, ranking: [:flamingo, :gnome, :fountain, :duck] },
+    Household { has: :flamingo, ranking: [:gnome, :duck, :flamingo, :fountain] },
+    Household { has: :duck, ranking: [:flamingo, :duck, :gnome, :fountain] },
+  ]
+  street = Street.of(households, [], 0) else panic("this isn't a street")
+  expect street.rings() == [[0, 1, 2]]
+  after = street.after_trade() else panic("the ring didn't trade")
+  expect after.ornaments == [:fountain, :flamingo, :gnome, :duck]
+  expect after.after_trade() is none
+}
+
+test "envy alone makes no trade" { expect four_houses().after_trade() is none }
