@@ -43,6 +43,17 @@ pub fn ring_through(pointers: [Size], house: Size) -> List<Size> {
   []
 }
 
+pub fn has_ring(pointers: [Size]) -> Bool {
+  proved require stay_on_street(pointers)
+  claim result == any house in 0..pointers.size { is_on_ring(pointers, house) }
+
+  for house in 0..pointers.size {
+    if not ring_through(pointers, house).is_empty() { return true }
+  }
+
+  false
+}
+
 // Each ring once, beginning with its lowest house.
 pub fn all_in(pointers: [Size]) -> List<List<Size>> {
   proved require stay_on_street(pointers)

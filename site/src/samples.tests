@@ -15,3 +15,15 @@ pub fn four_houses(hedges: List<Fence> = [], spare_hedges: Size = 0) -> Street {
   ]
   Street.of(households, hedges, spare_hedges) else panic("the sample isn't a street")
 }
+
+// Houses 0 and 2 would trade but for the hedge between them. That would take the flamingo out of
+// house 3's sight, and house 3 would then trade with house 1.
+pub fn held_back_by_a_hedge() -> Street {
+  households = [
+    Household { has: :gnome, ranking: [:flamingo, :gnome, :fountain, :duck] },
+    Household { has: :fountain, ranking: [:duck, :fountain, :gnome, :flamingo] },
+    Household { has: :flamingo, ranking: [:gnome, :flamingo, :duck, :fountain] },
+    Household { has: :duck, ranking: [:flamingo, :fountain, :duck, :gnome] },
+  ]
+  Street.of(households, [Fence { low: 0, high: 2 }], 0) else panic("the sample isn't a street")
+}

@@ -6,6 +6,9 @@ import ./rings
 // A house and its garden, as a puzzle begins.
 pub data Household { has: Ornament, ranking: List<Ornament> }
 
+// What the player can do. A hedge is raised from the spares, or shifted from another fence.
+pub type Move = swap(a: Size, b: Size) | raise(on: Fence) | shift(from: Fence, to: Fence)
+
 pub type Street {
   // These never change, so all the streets of a game or a search share them.
   pub readonly rankings: Frozen<List<List<Ornament>>>,
@@ -147,19 +150,73 @@ pub fn Street.after_trade(self) -> Street? {
   claim if result is some(after) { is_trade(self, after) and has_same_ornaments(self, after) }
 
   pointers = @pointers()
-  suppliers = rings.suppliers(pointers)
-  if every house in 0..@size() { suppliers[house] == house } { return none }
+  if not rings.has_ring(pointers) { return none }
+  Street { ..self, ornaments: passed_around(@ornaments, pointers) }
+}
 
-  prove every later in 0..@size() {
-    every earlier in 0..later { suppliers[earlier] != suppliers[later] }
+fn passed_around(ornaments: [Ornament], pointers: [Size]) -> List<Ornament> {
+  proved require pointers.size == ornaments.size and rings.stay_on_street(pointers)
+  proved require are_all_different(ornaments)
+  claim result.size == ornaments.size and are_all_different(result)
+  claim every house in 0..ornaments.size { result.has(ornaments[house]) }
+  claim every house in 0..ornaments.size {
+    result[house]
+      == ornaments[if rings.is_on_ring(pointers, house) { pointers[house] } else { house }]
+  }
+
+  suppliers = rings.suppliers(pointers)
+  passed = suppliers.map(supplier => ornaments[supplier])
+  prove every later in 0..passed.size {
+    every earlier in 0..later { passed[earlier] != passed[later] }
   } by {
     rings.suppliers_differ(pointers, earlier, later)
   }
 
-  ornaments = suppliers.map(supplier => @ornaments[supplier])
-  prove every house in 0..@size() { ornaments.has(@ornaments[house]) } by {
+  prove every house in 0..passed.size { passed.has(ornaments[house]) } by {
     rings.has_receiver(pointers, house)
   }
 
-  Street { ..self, ornaments }
+  passed
+}
+
+pub fn Street.is_open(self, fence: Fence) -> Bool {
+  fence.high < @size() and not @hedges.has(fence)
+}
+
+pub fn Street.allows(self, move: Move) -> Bool {
+  match move {
+    :swap(a, b) => a != b and a < @size() and b < @size()
+    :raise(on) => @spare_hedges > 0 and @is_open(on)
+    :shift(from, to) => @hedges.has(from) and @is_open(to)
+  }
+}
+
+// The street just after the player's move, before anyone trades.
+pub fn Street.after_move(self, move: Move) -> Street {
+  require @allows(move)
+  claim identical(result.rankings, @rankings) and has_same_ornaments(self, result)
+  claim result.hedges.size + result.spare_hedges == @hedges.size + @spare_hedges
+  claim match move {
+    :swap(a, b) => result.hedges == @hedges and every house in 0..@size() {
+      result.ornaments[house]
+        == @ornaments[if house == a { b } else if house == b { a } else { house }]
+    }
+    :raise(on) => result.ornaments == @ornaments and result.hedges == @hedges + [on]
+    :shift(from, to) => result.ornaments == @ornaments and every i, hedge in @hedges {
+      result.hedges[i] == if hedge == from { to } else { hedge }
+    }
+  }
+
+  match move {
+    :swap(a, b) => {
+      var ornaments = copy @ornaments
+      ornaments.swap(a, b)
+      Street { ..self, ornaments }
+    }
+    :raise(on) => Street { ..self, hedges: @hedges + [on], spare_hedges: @spare_hedges - 1 }
+    :shift(from, to) => Street {
+      ..self,
+      hedges: @hedges.map(it => if it == from { to } else { it }),
+    }
+  }
 }
