@@ -1,5 +1,7 @@
 // Streets for tests to use.
+import random
 import ./fence { Fence }
+import ./ornament { Ornament }
 import ./street { Household, Street }
 
 // House 0 sees houses 1 and 2 but not house 3, whose duck it would like best.
@@ -26,4 +28,13 @@ pub fn held_back_by_a_hedge() -> Street {
     Household { has: :duck, ranking: [:flamingo, :fountain, :duck, :gnome] },
   ]
   Street.of(households, [Fence { low: 0, high: 2 }], 0) else panic("the sample isn't a street")
+}
+
+// A street whose rankings and ornaments are shuffled, with one hedge standing and one spare.
+pub fn shuffled(seed: Int, houses: Size) -> Street {
+  var rng = random.new(seed)
+  kinds = Ornament.all[..houses]
+  households =
+    rng.sample(kinds, houses).map(has => Household { has, ranking: rng.sample(kinds, houses) })
+  Street.of(households, rng.sample(fence.all_among(houses), 1), 1) else panic("this isn't a street")
 }
