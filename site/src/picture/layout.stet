@@ -1,0 +1,108 @@
+// Where everything is in the picture. The street runs across a wide window, and down a tall one.
+import ../fence { Fence }
+
+pub data Point { x: F64 = 0.0, y: F64 = 0.0 }
+
+pub fn Point.plus(self, x: F64, y: F64) -> Point { Point { x: @x + x, y: @y + y } }
+
+pub fn Point.distance_to(self, other: Point) -> F64 { (other.x - @x).hypot(other.y - @y) }
+
+// The direction of another point, clockwise from the right.
+pub fn Point.degrees_to(self, other: Point) -> F64 {
+  (other.y - @y).atan2(other.x - @x).to_degrees()
+}
+
+pub fn Point.translation(self) -> Text { "translate({@x.to_fixed(1)} {@y.to_fixed(1)})" }
+
+pub data Area { x: F64, y: F64, width: F64, height: F64 }
+
+pub fn Area.corner(self) -> Point { Point { x: @x, y: @y } }
+
+pub fn Area.center(self) -> Point { @corner().plus(@width / 2.0, @height / 2.0) }
+
+pub fn Area.has(self, point: Point) -> Bool {
+  @x <= point.x < @x + @width and @y <= point.y < @y + @height
+}
+
+// Lengths are along the street, and depths are across it.
+pub table Shape | lot_length: F64 | garden_depth: F64 | house_depth: F64 {
+  wide          | 256.0           | 184.0             | 116.0
+  tall          | 216.0           | 194.0             | 52.0
+}
+
+pub data Layout { shape: Shape, houses: Size }
+
+fn Layout.length(self) -> F64 { @start_of(@houses + 1) }
+
+fn Layout.start_of(self, house: Int) -> F64 { F64(house) * @shape.lot_length / 2.0 }
+
+// `across` is 0 at the back fence that runs between the two rows.
+fn Layout.point(self, along: F64, across: F64) -> Point {
+  if @shape == :wide { Point { x: along, y: across } } else { Point { x: across, y: along } }
+}
+
+fn Layout.area(self, along: F64, across: F64, length: F64, depth: F64) -> Area {
+  (corner, size) = (@point(along, across), @point(length, depth))
+  Area { x: corner.x, y: corner.y, width: size.x, height: size.y }
+}
+
+// The even houses are above the back fence, or to its left.
+fn side_of(house: Int) -> F64 {
+  if house % 2 == 0 { -1.0 } else { 1.0 }
+}
+
+// The part of the picture that's always in the window.
+pub fn Layout.bounds(self) -> Area {
+  reach = @shape.garden_depth + @shape.house_depth
+  match @shape {
+    :wide => @area(-18.0, -reach - 30.0, @length() + 36.0, 2.0 * reach + 50.0)
+    :tall => @area(-14.0, -reach - 4.0, @length() + 28.0, 2.0 * reach + 8.0)
+  }
+}
+
+// The strip of a house's lot that begins `from` the back fence.
+fn Layout.strip(self, house: Int, from: F64, depth: F64) -> Area {
+  across = if side_of(house) < 0.0 { -from - depth } else { from }
+  @area(@start_of(house), across, @shape.lot_length, depth)
+}
+
+pub fn Layout.garden(self, house: Int) -> Area { @strip(house, 0.0, @shape.garden_depth) }
+
+pub fn Layout.house(self, house: Int) -> Area {
+  @strip(house, @shape.garden_depth, @shape.house_depth)
+}
+
+pub fn Layout.ornament_spot(self, house: Int) -> Point { @garden(house).center().plus(36.0, 0.0) }
+
+pub fn Layout.resident_spot(self, house: Int) -> Point { @garden(house).center().plus(-44.0, 0.0) }
+
+// The rows are staggered, which leaves half a lot empty at each end.
+pub fn Layout.empty_corners(self) -> List<Point> {
+  (inset, across) = (@shape.lot_length / 4.0, @shape.garden_depth / 2.0)
+  [@point(inset, across), @point(@length() - inset, side_of(@houses) * across)]
+}
+
+pub data Line { from: Point, to: Point }
+
+pub fn Line.length(self) -> F64 { @from.distance_to(@to) }
+
+// The point that's this share of the way along.
+pub fn Line.at(self, share: F64) -> Point {
+  @from.plus((@to.x - @from.x) * share, (@to.y - @from.y) * share)
+}
+
+pub fn Line.middle(self) -> Point { @at(0.5) }
+
+pub fn Line.degrees(self) -> F64 { @from.degrees_to(@to) }
+
+// A fence's line runs down or to the right.
+pub fn Layout.fence(self, fence: Fence) -> Line {
+  start = @start_of(fence.high)
+  end = if fence.is_side_fence() {
+    @point(start, side_of(fence.high) * @shape.garden_depth)
+  } else {
+    @point(@start_of(fence.high + 1), 0.0)
+  }
+
+  Line { from: @point(start, 0.0), to: end }
+}
