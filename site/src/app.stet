@@ -1,3 +1,4 @@
+import ./cast
 import ./picture/board { Board }
 import ./picture/layout { Layout }
 import ./picture/ornaments
@@ -8,6 +9,10 @@ view Page() {
 
   <main class="light">
     <ornaments.Definitions/>
-    <Board street={@street} layout={Layout { shape: :wide, houses: @street.size() }}/>
+    <Board
+      street={@street}
+      layout={Layout { shape: :wide, houses: @street.size() }}
+      residents={cast.of_street("x", @street.size())}
+    />
   </main>
 }

@@ -72,9 +72,30 @@ pub fn Layout.house(self, house: Int) -> Area {
   @strip(house, @shape.garden_depth, @shape.house_depth)
 }
 
-pub fn Layout.ornament_spot(self, house: Int) -> Point { @garden(house).center().plus(36.0, 0.0) }
+// The front of a house, below its roof.
+pub fn Layout.wall(self, house: Int) -> Area {
+  lot = @house(house)
+  match @shape {
+    :wide => Area { x: lot.x + 10.0, y: lot.y + 52.0, width: lot.width - 20.0, height: 64.0 }
+    :tall => Area { x: lot.x + 4.0, y: lot.y + 22.0, width: lot.width - 8.0, height: 192.0 }
+  }
+}
 
-pub fn Layout.resident_spot(self, house: Int) -> Point { @garden(house).center().plus(-44.0, 0.0) }
+pub fn Layout.ranking_cell_size(self) -> F64 {
+  wall = @wall(0)
+  min((max(wall.width, wall.height) - 6.0) / F64(@houses), 39.0)
+}
+
+// A ranking reads from the left of a wide house, or from the top of a tall one.
+pub fn Layout.ranking_spot(self, house: Int, place: Int) -> Point {
+  offset = (F64(place) - F64(@houses - 1) / 2.0) * @ranking_cell_size()
+  middle = @wall(house).center()
+  if @shape == :wide { middle.plus(offset, -6.0) } else { middle.plus(0.0, offset) }
+}
+
+pub fn Layout.ornament_spot(self, house: Int) -> Point { @garden(house).center().plus(38.0, 4.0) }
+
+pub fn Layout.resident_spot(self, house: Int) -> Point { @garden(house).center().plus(-46.0, 8.0) }
 
 // The rows are staggered, which leaves half a lot empty at each end.
 pub fn Layout.empty_corners(self) -> List<Point> {

@@ -1,0 +1,46 @@
+.wall,
+.roof,
+.chimney {
+  stroke: var(--ink);
+  stroke-width: 2;
+  stroke-linejoin: round;
+}
+
+.wall { fill: var(--paper); }
+.chimney { fill: #c98d6d; }
+
+.name {
+  fill: var(--ink);
+  font: bold 15px var(--font-heading);
+}
+
+.name.at-right { text-anchor: end; }
+
+.name.on-roof {
+  fill: #fff;
+  stroke: rgb(40 20 30 / 0.35);
+  stroke-width: 3;
+  stroke-linejoin: round;
+  paint-order: stroke;
+  font-size: 19px;
+  text-anchor: middle;
+}
+
+.choice rect {
+  fill: transparent;
+  stroke: transparent;
+  stroke-width: 2;
+  transition: fill 400ms, stroke 400ms;
+}
+
+.choice.owned rect { fill: #fff; stroke: var(--ink); }
+.choice.envied rect { fill: var(--envy); }
+.choice.scorned { opacity: 0.4; }
+
+.place {
+  fill: var(--ink);
+  font-size: 10.5px;
+  text-anchor: middle;
+}
+
+.owned .place { font-weight: bold; }

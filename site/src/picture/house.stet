@@ -1,0 +1,57 @@
+// A house, which has its household's ranking along its front.
+import ../cast { Resident }
+import ../outlook
+import ../street { Street }
+import ./layout { Area, Layout, Point }
+import ./ornaments { Art }
+
+pub view House(street: Street, layout: Layout, house: Size, resident: Resident) {
+  live wall = layout.wall(house)
+
+  <g class="house" id="house-{house}" class.green={street.is_green(house)} aria-hidden="true">
+    <rect class="wall" x={@wall.x} y={@wall.y} width={@wall.width} height={@wall.height} rx="3"/>
+    <g transform={@wall.corner().translation()} fill={resident.coat}>
+      if layout.shape == :wide {
+        <rect class="chimney" x={@wall.width - 58.0} y="-56" width="18" height="24"/>
+        <path class="roof" d="M-7 2l26-44H{@wall.width - 19.0}l26 44z"/>
+        <text class="name on-roof" x={@wall.width / 2.0} y="-13">{resident.title}</text>
+      } else {
+        <path class="roof" d="M-3 1L{@wall.width / 2.0} -19L{@wall.width + 3.0} 1z"/>
+      }
+    </g>
+    if layout.shape == :tall {
+      spot = layout.garden(house).corner().plus(if house % 2 == 0 { 8.0 } else { 186.0 }, 30.0)
+      <text class="name" class.at-right={house % 2 == 1} x={spot.x} y={spot.y}>
+        {resident.title}
+      </text>
+    }
+    <Ranking street={street} layout={layout} house={house}/>
+  </g>
+}
+
+view Ranking(street: Street, layout: Layout, house: Size) {
+  live size = layout.ranking_cell_size()
+
+  for place, ornament in street.rankings[house] key place {
+    feeling = outlook.feeling(street, house, ornament)
+    <g
+      class="choice {feeling.name}"
+      data-ornament={ornament.name}
+      data-place={place}
+      transform={layout.ranking_spot(house, place).translation()}
+    >
+      <rect x={-@size / 2.0} y={-@size / 2.0} width={@size} height={@size} rx={@size / 4.0}/>
+      <Art ornament={ornament} size={@size * 0.88}/>
+      if layout.shape == :wide {
+        <text class="place" y={@size / 2.0 + 13.0}>{ordinal(place + 1)}</text>
+      }
+    </g>
+  }
+}
+
+table ordinal(number: Int) -> Text {
+  1    => "1st"
+  2    => "2nd"
+  3    => "3rd"
+  else => "{number}th"
+}

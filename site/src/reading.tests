@@ -1,0 +1,30 @@
+// Reads the picture of the street back, for page tests.
+import test_tabs { BrowserTab, css }
+import ./ornament { Ornament }
+
+// The ornaments in a house's ranking that are marked with this feeling.
+pub fn marked(tab: BrowserTab, house: Int, feeling: Str) -> List<Ornament> {
+  Ornament.all.filter(
+    it => tab.count(css("#house-{house} .{feeling}[data-ornament={it.name}]")) > 0
+  )
+}
+
+pub fn ranking(tab: BrowserTab, house: Int) -> List<Text> {
+  places = tab.count(css("#house-{house} .choice"))
+  List.filled_by(places, place => {
+    tab.attribute(css("#house-{house} .choice[data-place='{place}']"), "data-ornament") else "?"
+  })
+}
+
+// Each arrow, as the house that points and the house that it points at.
+pub fn arrows(tab: BrowserTab, selector: Str = ".arrow") -> List<(Int, Int)> {
+  var found = List<(Int, Int)>()
+  for from in 0..8 {
+    for to in max(from - 2, 0)..=from + 2 {
+      if tab.count(css("{selector}[data-link='{from} {to}']")) > 0 { found.push((from, to)) }
+    }
+  }
+
+  expect found.size == tab.count(css(selector))
+  found
+}
