@@ -5,10 +5,11 @@
 :root {
   --ink: #3a2e3a;
   --paper: #fffaf0;
+  --sand: #f3ead3;
+  --chosen: #2f6fe0;
   --envy: #7fdc55;
   --font-heading: "Iowan Old Style", "Palatino Linotype", Palatino, Georgia, serif;
   --shadow: rgb(70 70 30 / 0.16);
   --bounce: cubic-bezier(0.3, 1.5, 0.6, 1);
 }
 
-main { height: 100dvh; }

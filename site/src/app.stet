@@ -1,18 +1,19 @@
-import ./cast
+import ./panel { Heading, Tally, Toolbar }
 import ./picture/board { Board }
-import ./picture/layout { Layout }
 import ./picture/ornaments
-import ./village
+import ./session
 
 view Page() {
-  live street = village.numbered(15).street
-
-  <main class="light">
+  <div class="page light" on.keydown.escape={session.put_down()}>
     <ornaments.Definitions/>
-    <Board
-      street={@street}
-      layout={Layout { shape: :wide, houses: @street.size() }}
-      residents={cast.of_street("x", @street.size())}
-    />
-  </main>
+    <div class="side">
+      <header><h1>"Greener " <small>"over the fence"</small></h1></header>
+      <Heading/>
+      <Tally/>
+    </div>
+    <main>
+      <div class="scene"><Board shape={:wide}/></div>
+      <Toolbar/>
+    </main>
+  </div>
 }

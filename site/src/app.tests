@@ -1,17 +1,44 @@
 import test_tabs { css, open_tab }
-import ./reading { arrows, marked, ranking }
+import ./reading { arrows, figure, garden, gardens, marked, prompt, ranking, swap }
 
 with test_tabs
 
-test "each garden is drawn with one ornament" {
+test "the first street shows who has what, and who wants what" {
   tab = open_tab("/")
-  expect tab.count(css(".lawn")) == 8 and tab.count(css(".piece")) == 8
+  expect gardens(tab) == [:flamingo, :gnome, :duck, :fountain]
+  expect ranking(tab, 0) == ["fountain", "gnome", "flamingo", "duck"]
+  expect marked(tab, 0, "unseen") == [:fountain] and marked(tab, 0, "envied") == [:gnome]
+  expect marked(tab, 0, "owned") == [:flamingo] and marked(tab, 0, "scorned") == [:duck]
+  expect arrows(tab) == [(0, 1), (3, 1)]
+  expect figure(tab, "green") == 2 and tab.count(css(".neighbor.green")) == 2
 }
 
-test "the arrows and the rankings show who wants what" {
+test "two gardens swap their ornaments, and Undo swaps them back" {
   tab = open_tab("/")
-  expect arrows(tab) == [(0, 2), (1, 0), (3, 2), (4, 6), (5, 4), (7, 6)]
-  expect tab.count(css(".neighbor.green")) == 6
-  expect ranking(tab, 0)[..3] == ["fountain", "flamingo", "toadstool"]
-  expect marked(tab, 0, "envied") == [:globe, :toadstool] and marked(tab, 0, "owned") == [:duck]
+  expect tab.is_disabled("Undo")
+  tab.click(garden(1))
+  expect prompt(tab) == "Swap the gnome with what? Pick any other garden."
+  tab.click(garden(3))
+  expect gardens(tab) == [:flamingo, :fountain, :duck, :gnome] and figure(tab, "moves") == 1
+  tab.click("Undo")
+  expect gardens(tab) == [:flamingo, :gnome, :duck, :fountain] and figure(tab, "moves") == 0
+}
+
+test "an ornament is put down by a second click or by Escape, at no cost" {
+  tab = open_tab("/")
+  swap(tab, 1, 1)
+  tab.click(garden(2))
+  expect tab.count(css(".piece.held")) == 1
+  tab.press("escape")
+  expect tab.count(css(".piece.held")) == 0 and figure(tab, "moves") == 0
+}
+
+test "the street can be won by keyboard, and then takes no more moves" {
+  tab = open_tab("/")
+  tab.press_in(garden(0), "enter")
+  tab.press_in(garden(3), "space")
+  expect figure(tab, "green") == 0 and arrows(tab).is_empty()
+  tab.press_in(garden(0), "enter")
+  tab.press_in(garden(1), "enter")
+  expect figure(tab, "moves") == 1
 }

@@ -28,3 +28,26 @@ pub fn arrows(tab: BrowserTab, selector: Str = ".arrow") -> List<(Int, Int)> {
   expect found.size == tab.count(css(selector))
   found
 }
+
+// What stands in each garden.
+pub fn gardens(tab: BrowserTab) -> List<Ornament> {
+  List.filled_by(tab.count(css(".lawn")), house => {
+    name = tab.attribute(css(".piece[data-garden='{house}']"), "data-ornament") else ""
+    Ornament.from_name(name) else panic("a garden is empty")
+  })
+}
+
+pub fn figure(tab: BrowserTab, id: Str) -> Int {
+  tab.texts(css("#{id}")).join("").to_int() else panic("the figure isn't a number")
+}
+
+pub fn prompt(tab: BrowserTab) -> Text { tab.texts(css(".prompt")).join("") }
+
+pub fn garden(house: Int) -> Text { css("#garden-{house}") }
+
+pub fn fence(low: Int, high: Int) -> Text { css("#fence-{low}-{high}") }
+
+pub fn swap(tab: BrowserTab, a: Int, b: Int) {
+  tab.click(garden(a))
+  tab.click(garden(b))
+}

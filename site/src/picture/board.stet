@@ -1,17 +1,19 @@
 // The picture of the street.
-import ../cast { Resident }
 import ../fence
+import ../session
 import ../street { Street }
 import ./arrows { Arrows }
+import ./controls { Controls, Openings }
 import ./fences { Hedge, Pickets }
 import ./house { House }
-import ./layout { Layout }
-import ./ornaments { Art }
+import ./layout { Layout, Shape }
+import ./pieces { Pieces }
 import ./resident { Neighbor }
 import ./scenery { Scenery }
 
-pub view Board(street: Street, layout: Layout, residents: [Resident]) {
-  live bounds = layout.bounds()
+pub view Board(shape: Shape) {
+  live layout = Layout { shape, houses: session.shown.size() }
+  live bounds = @layout.bounds()
 
   <svg
     class="board"
@@ -19,36 +21,67 @@ pub view Board(street: Street, layout: Layout, residents: [Resident]) {
     role="group"
     aria-label="The street"
   >
-    <Scenery layout={layout}/>
-    for house in street.houses() {
-      area = layout.garden(house)
+    <g class="layers">
+      <Scenery layout={@layout}/>
+      <Lawns street={session.shown} layout={@layout}/>
+      <Controls layout={@layout}/>
+      <Boundaries street={session.shown} layout={@layout}/>
+      <Arrows street={session.shown} layout={@layout}/>
+      <Openings layout={@layout}/>
+      <Households street={session.shown} layout={@layout}/>
+      <Pieces street={session.shown} layout={@layout}/>
+    </g>
+  </svg>
+}
+
+view Lawns(street: Street, layout: Layout) {
+  <pattern
+    id="mowing"
+    width="64"
+    height="64"
+    patternUnits="userSpaceOnUse"
+    patternTransform="rotate(35)"
+  >
+    <rect class="stripe" width="32" height="64"/>
+  </pattern>
+  for house in street.houses() {
+    area = layout.garden(house)
+    <g transform={area.corner().translation()}>
       <rect
         class="lawn"
         class.green={street.is_green(house)}
-        x={area.x}
-        y={area.y}
         width={area.width}
         height={area.height}
       />
-    }
-    for between in fence.all_among(street.size()) key (between.low, between.high) {
-      <Pickets line={layout.fence(between)}/>
-    }
-    for hedge in street.hedges key (hedge.low, hedge.high) { <Hedge line={layout.fence(hedge)}/> }
-    <Arrows street={street} layout={layout}/>
-    for house, target in street.pointers() key house {
-      degrees = layout.garden(house).center().degrees_to(layout.garden(target).center())
-      <House street={street} layout={layout} house={house} resident={residents[house]}/>
-      <Neighbor
-        resident={residents[house]}
-        at={layout.resident_spot(house)}
-        pointing={if target != house { degrees } else { none }}
-      />
-    }
-    for house, ornament in street.ornaments key ornament {
-      <g class="piece" transform={layout.ornament_spot(house).translation()}>
-        <Art ornament={ornament} size={84.0}/>
-      </g>
-    }
-  </svg>
+      <rect fill="url(#mowing)" width={area.width} height={area.height}/>
+    </g>
+  }
+}
+
+view Boundaries(street: Street, layout: Layout) {
+  for between in fence.all_among(street.size()) key (between.low, between.high) {
+    <Pickets line={layout.fence(between)}/>
+  }
+  for hedge in street.hedges key (hedge.low, hedge.high) {
+    <g
+      class="hedge"
+      class.held={session.held is some(:fence(it)) and it == hedge}
+      data-fence="{hedge.low} {hedge.high}"
+    >
+      <Hedge line={layout.fence(hedge)}/>
+    </g>
+  }
+}
+
+view Households(street: Street, layout: Layout) {
+  for house, target in street.pointers() key house {
+    resident = session.residents[house]
+    degrees = layout.garden(house).center().degrees_to(layout.garden(target).center())
+    <House street={street} layout={layout} house={house} resident={resident}/>
+    <Neighbor
+      resident={resident}
+      at={layout.resident_spot(house)}
+      pointing={if target != house { degrees } else { none }}
+    />
+  }
 }

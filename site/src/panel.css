@@ -1,0 +1,61 @@
+.heading h2 {
+  margin: 0 0 0.4rem;
+  font: bold 1.6rem/1.15 var(--font-heading);
+}
+
+.heading p {
+  margin: 0;
+  line-height: 1.45;
+}
+
+.tally {
+  display: flex;
+  gap: 0.4rem;
+  margin: 0;
+}
+
+.tally div {
+  flex: 1 1 auto;
+  display: flex;
+  flex-direction: column-reverse;
+  align-items: center;
+  padding: 0.45rem 0.4rem;
+  border-radius: 0.7rem;
+  background: var(--sand);
+  transition: background 500ms;
+}
+
+.tally .envious { background: #b5e88a; }
+
+.tally dt {
+  color: var(--ink);
+  font-size: 0.75rem;
+  white-space: nowrap;
+}
+
+.tally dd {
+  margin: 0;
+  font: bold 1.6rem/1.1 var(--font-sans);
+}
+
+.toolbar {
+  display: flex;
+  align-items: center;
+  gap: 0.4rem 1rem;
+  min-height: 4.25rem;
+  padding: 0.5rem 1.25rem;
+  border-top: 2px solid var(--ink);
+  background: var(--paper);
+}
+
+.prompt {
+  flex: 1;
+  margin: 0;
+  font-weight: 600;
+  line-height: 1.3;
+}
+
+.buttons {
+  display: flex;
+  gap: 0.5rem;
+}

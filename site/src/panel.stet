@@ -1,0 +1,58 @@
+// The words and buttons around the picture.
+import icons { Icon }
+import ./session
+
+pub view Heading() {
+  <section class="heading">
+    <h2>{session.puzzle.name}</h2>
+    <p>{session.puzzle.intro}</p>
+  </section>
+}
+
+pub view Tally() {
+  live street = session.shown
+
+  <dl class="tally">
+    <div class.envious={not @street.is_at_peace()}>
+      <dt>"Green"</dt>
+      <dd id="green">{@street.green_count()}</dd>
+    </div>
+    <div><dt>"Moves"</dt><dd id="moves">{session.moves}</dd></div>
+    <div><dt>"Par"</dt><dd id="par">{session.puzzle.par()}</dd></div>
+    if session.puzzle.street.spare_hedges > 0 {
+      <div><dt>"Spare hedges"</dt><dd id="spare">{@street.spare_hedges}</dd></div>
+    }
+  </dl>
+}
+
+pub view Toolbar() {
+  <div class="toolbar">
+    <p role="status" class="prompt">{prompt()}</p>
+    <div class="buttons">
+      <button disabled={session.moves == 0} on.click={session.undo()}>
+        <Icon name={icons.undo_2}/>"Undo"
+      </button>
+      <button disabled={session.moves == 0} on.click={session.start_over()}>
+        <Icon name={icons.rotate_ccw}/>"Start over"
+      </button>
+    </div>
+  </div>
+}
+
+// What the player can do next.
+fn prompt() -> Text {
+  street = session.shown
+  if session.is_won { return "Nobody is green." }
+  if session.notice == some(:no_hedge) {
+    return "There's no spare hedge. Pick up one that's standing first."
+  }
+
+  match session.held {
+    some(:garden(house)) =>
+      "Swap the {street.ornaments[house].label} with what? Pick any other garden."
+    some(:fence(_)) => "Pick a bare fence to move this hedge to."
+    none if street.spare_hedges > 0 => "Pick an ornament to swap, or a fence to raise a hedge on."
+    none if street.hedges.size > 0 => "Pick an ornament to swap, or a hedge to move."
+    none => "Pick an ornament, and then another to swap it with."
+  }
+}

@@ -1,0 +1,37 @@
+.spot {
+  cursor: pointer;
+  outline: none;
+  pointer-events: auto;
+  -webkit-tap-highlight-color: transparent;
+}
+
+.spot.inert,
+.spot[aria-disabled="true"],
+.outline { pointer-events: none; }
+
+.target { fill: transparent; }
+
+.outline {
+  fill: transparent;
+  stroke: transparent;
+  stroke-width: 3;
+  transition: fill 150ms;
+}
+
+@media (hover: hover) {
+  .spot:hover .outline { fill: rgb(255 255 255 / 0.5); }
+}
+
+.spot[aria-pressed="true"] .outline {
+  fill: rgb(255 255 255 / 0.7);
+  stroke: var(--chosen);
+}
+
+.spot:focus-visible .outline { stroke: var(--ink); }
+
+.opening {
+  fill: #fff;
+  stroke: #2c6b4a;
+  stroke-width: 2.2;
+  stroke-linecap: round;
+}

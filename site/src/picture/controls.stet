@@ -1,0 +1,91 @@
+// The gardens and fences as things to press. They lie under the drawings, which let the pointer
+// through.
+import ../fence { Fence }
+import ../hand { Spot }
+import ../session
+import ../words
+import ./layout { Layout }
+
+pub view Controls(layout: Layout) {
+  live has_hedges = session.shown.hedges.size + session.shown.spare_hedges > 0
+
+  for house in session.shown.houses() { <GardenButton layout={layout} house={house}/> }
+  if @has_hedges {
+    for between in fence.all_among(layout.houses) key (between.low, between.high) {
+      <FenceButton layout={layout} between={between}/>
+    }
+  }
+}
+
+view GardenButton(layout: Layout, house: Size) {
+  live area = layout.garden(house)
+
+  <Button
+    spot={:garden(house)}
+    id="garden-{house}"
+    aria-label="{session.residents[house].title}'s garden"
+    aria-description={words.household(session.shown, session.residents, house)}
+  >
+    <rect
+      class="outline"
+      x={@area.x + 12.0}
+      y={@area.y + 14.0}
+      width={@area.width - 24.0}
+      height={@area.height - 28.0}
+      rx="16"
+    />
+    <rect class="target" x={@area.x} y={@area.y} width={@area.width} height={@area.height}/>
+  </Button>
+}
+
+view FenceButton(layout: Layout, between: Fence) {
+  live line = layout.fence(between)
+  live half = @line.length() / 2.0
+  live kind = if session.shown.hedges.has(between) { "Hedge" } else { "Fence" }
+
+  <Button
+    spot={:fence(between)}
+    id="fence-{between.low}-{between.high}"
+    aria-label="{@kind} {words.between(session.residents, between)}"
+    class.inert={session.held is some(:garden(_))}
+  >
+    <g transform="{@line.middle().translation()} rotate({@line.degrees()})">
+      <rect class="outline" x={-@half} y="-26" width={2.0 * @half} height="52" rx="24"/>
+      <rect class="target" x={-@half} y="-24" width={2.0 * @half} height="48"/>
+    </g>
+  </Button>
+}
+
+view Button(spot: Spot, children: view(), ...g) {
+  <g
+    class="spot"
+    role="button"
+    tabindex="0"
+    aria-pressed={session.held == spot}
+    aria-disabled={session.is_won}
+    on.click={session.choose(spot)}
+    on.keydown.enter={if not event.repeat { session.choose(spot) }}
+    on.keydown.space.prevent={if not event.repeat { session.choose(spot) }}
+    ...
+  >
+    children()
+  </g>
+}
+
+// A plus sign on each fence that a hedge could go to.
+pub view Openings(layout: Layout) {
+  live can_plant = match session.held {
+    some(:fence(_)) => true
+    some(:garden(_)) => false
+    none => session.shown.spare_hedges > 0 and not session.is_won
+  }
+
+  for between in fence.all_among(layout.houses)
+      if @can_plant and session.shown.is_open(between)
+      key (between.low, between.high) {
+    <g class="opening" transform={layout.fence(between).middle().translation()}>
+      <circle r="11"/>
+      <path d="M-5 0h10M0-5v10"/>
+    </g>
+  }
+}
