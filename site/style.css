@@ -13,3 +13,21 @@
   --bounce: cubic-bezier(0.3, 1.5, 0.6, 1);
 }
 
+
+dialog {
+  border: 2px solid var(--ink);
+  background: var(--paper);
+  color: var(--ink);
+}
+
+dialog > header {
+  display: flex;
+  align-items: center;
+  justify-content: space-between;
+  margin-bottom: 0.75rem;
+}
+
+dialog h2 {
+  margin: 0;
+  font: bold 1.6rem var(--font-heading);
+}

@@ -35,3 +35,14 @@ main {
 }
 
 .scene { position: relative; }
+
+header {
+  display: flex;
+  flex-direction: column;
+  gap: 0.8rem;
+}
+
+nav {
+  display: flex;
+  gap: 0.4rem;
+}

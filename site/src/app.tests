@@ -1,5 +1,5 @@
 import test_tabs { css, open_tab }
-import ./reading { arrows, figure, garden, gardens, marked, prompt, ranking, swap }
+import ./reading { arrows, fence, figure, garden, gardens, marked, prompt, ranking, swap }
 
 with test_tabs
 
@@ -41,4 +41,29 @@ test "the street can be won by keyboard, and then takes no more moves" {
   tab.press_in(garden(0), "enter")
   tab.press_in(garden(1), "enter")
   expect figure(tab, "moves") == 1
+}
+
+test "a spare hedge is raised on a fence, and hides what's behind it" {
+  tab = open_tab("/#street-3")
+  expect arrows(tab) == [(2, 1)] and figure(tab, "spare") == 1
+  tab.click(fence(1, 2))
+  expect tab.count(css(".hedge[data-fence='1 2']")) == 1
+  expect arrows(tab).is_empty() and marked(tab, 2, "unseen") == [:flamingo]
+  expect figure(tab, "spare") == 0 and figure(tab, "moves") == 1
+}
+
+test "with no spare, a bare fence asks for a hedge to be picked up first" {
+  tab = open_tab("/#street-3")
+  tab.click(fence(0, 1))
+  tab.click(fence(1, 2))
+  expect prompt(tab) == "There's no spare hedge. Pick up one that's standing first."
+  expect figure(tab, "moves") == 1
+
+  tab.click(fence(0, 1))
+  tab.click(fence(1, 2))
+  expect tab.count(css(".hedge")) == 1 and tab.count(css(".hedge[data-fence='1 2']")) == 1
+  expect figure(tab, "moves") == 2
+
+  tab.click("Start over")
+  expect tab.count(css(".hedge")) == 0 and figure(tab, "spare") == 1 and figure(tab, "moves") == 0
 }

@@ -4,6 +4,7 @@ import ./session
 
 pub view Heading() {
   <section class="heading">
+    <small>{session.location.caption()}</small>
     <h2>{session.puzzle.name}</h2>
     <p>{session.puzzle.intro}</p>
   </section>

@@ -1,15 +1,18 @@
 // The game that's being played, and what the player has in hand.
+import router
+import ./address { Address }
 import ./cast
 import ./game { Game }
 import ./hand { Spot }
+import ./progress
 import ./street { Move }
-import ./village
 
 // Something to tell the player, until they next do anything.
 pub type Notice = no_hedge
 
-pub var puzzle = village.numbered(1)
-pub var game = Game(village.numbered(1).street)
+pub var location = requested()
+pub var puzzle = @location.puzzle()
+pub var game = Game(@puzzle.street)
 pub var held: Spot? = none
 pub var notice: Notice? = none
 
@@ -17,6 +20,22 @@ pub live residents = cast.of_street(@puzzle.name, @puzzle.street.size())
 pub live shown = @game.street()
 pub live moves = @game.turns.size
 pub live is_won = @game.is_won()
+
+fn requested() -> Address { address.parse(router.fragment()) else progress.first_unwon() }
+
+task follow_address {
+  restart on router.fragment()
+
+  wanted = requested()
+  if wanted != @location {
+    @location = wanted
+    @puzzle = wanted.puzzle()
+    start_over()
+  }
+
+  // With its street in the address, a reload stays on it even once it's won.
+  if router.fragment() != wanted.slug() { router.replace("#{wanted.slug()}") }
+}
 
 pub fn choose(spot: Spot) {
   if @is_won { return }
@@ -35,7 +54,10 @@ pub fn put_down() {
   @notice = none
 }
 
-fn play(move: Move) { _ = @game.play(move) }
+fn play(move: Move) {
+  if not @game.play(move) { return }
+  if @game.is_won() { progress.record(@location, @moves) }
+}
 
 pub fn undo() {
   put_down()

@@ -1,0 +1,27 @@
+// The player's best results, which the browser keeps.
+import json { Json }
+import storage
+import ./address { Address }
+import ./village
+
+// The fewest moves that each street has been won in, by its address.
+data Results { fewest_moves: Map<Text, Int> = Map() }
+Results is Json
+
+live results = storage.slot("results", Results {})
+
+pub fn best(address: Address) -> Int? { @results.value.fewest_moves.get(address.slug()) }
+
+pub fn record(address: Address, moves: Int) {
+  slug = address.slug()
+  @results.change(it => it.fewest_moves[slug] = min(moves, it.fewest_moves.get(slug) else moves))
+}
+
+// Where a visit begins, unless its address names a street.
+pub fn first_unwon() -> Address {
+  for number in 1..=village.size {
+    if best(:village(number)) is none { return :village(number) }
+  }
+
+  :village(1)
+}

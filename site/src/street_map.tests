@@ -1,0 +1,59 @@
+import test_tabs { BrowserTab, css, open_tab, role }
+import ./reading { figure, garden, swap }
+
+with test_tabs
+
+fn street_name(tab: BrowserTab) -> Text { tab.texts(css(".heading h2")).join("") }
+
+fn win_first_street(tab: BrowserTab, wasted_moves: Int) {
+  for _ in 0..wasted_moves { swap(tab, 1, 3) }
+  swap(tab, 0, 3)
+  expect figure(tab, "green") == 0
+}
+
+test "choosing a street leaves the last one's moves and held ornament behind" {
+  tab = open_tab("/")
+  swap(tab, 1, 3)
+  tab.click(garden(3))
+  tab.click("Streets")
+  tab.click(css("a[href='#street-3']"))
+  expect not tab.is_visible(role(:dialog)) and street_name(tab) == "Privet Place"
+  expect figure(tab, "moves") == 0 and tab.count(css(".held")) == 0
+  tab.back()
+  expect street_name(tab) == "Gnome Close"
+}
+
+test "an address that names no street opens the first one" {
+  tab = open_tab("/#street-99")
+  expect street_name(tab) == "Gnome Close" and tab.address() == "/#street-1"
+}
+
+test "a later visit begins at the first street that isn't won, but a reload stays put" {
+  tab = open_tab("/")
+  win_first_street(tab, 0)
+  tab.reload()
+  expect street_name(tab) == "Gnome Close"
+  expect street_name(open_tab("/")) == "Roundabout Row"
+}
+
+test "the map keeps the best result, whichever came last" {
+  tab = open_tab("/")
+  for (wasted_moves, best, rosette) in [
+    (4, 5, "Bronze"), (2, 3, "Silver"), (4, 3, "Silver"), (0, 1, "Gold"),
+  ] {
+    win_first_street(tab, wasted_moves)
+    tab.reload()
+    tab.click("Streets")
+    expect tab.texts(css("a[href='#street-1'] small")) == ["4 houses · par 1 · best {best}"]
+    expect tab.attribute(css(".sign .rosette"), "aria-label") == "{rosette} rosette"
+    tab.click("Close")
+  }
+}
+
+test "two tabs keep each other's results" {
+  (first, second) = (open_tab("/#street-1"), open_tab("/#street-3"))
+  win_first_street(first, 0)
+  second.click(reading.fence(1, 2))
+  first.click("Streets")
+  expect first.count(css(".sign .rosette.gold")) == 2
+}
