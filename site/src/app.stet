@@ -1,5 +1,5 @@
 import icons { Icon }
-import ./panel { Heading, Tally, Toolbar }
+import ./panel { Gossip, Heading, Tally, Toolbar }
 import ./picture/board { Board }
 import ./picture/ornaments
 import ./session
@@ -20,6 +20,7 @@ view Page() {
       </header>
       <Heading/>
       <Tally/>
+      <Gossip/>
     </div>
     <main>
       <div class="scene"><Board key={session.location.slug()} shape={:wide}/></div>

@@ -57,7 +57,13 @@ pub fn Game.new(take street: Street) -> Game { Game { start: Cascade(street), tu
 pub fn Game.street(self) -> read Street {
   claim result.is_settled()
 
-  if @turns.last() is some(turn) { turn.cascade.outcome() } else { @start.outcome() }
+  @street_before(@turns.size)
+}
+
+pub fn Game.street_before(self, turn: Size) -> read Street {
+  require turn <= @turns.size
+
+  if turn == 0 { @start.outcome() } else { @turns[turn - 1].cascade.outcome() }
 }
 
 pub fn Game.is_won(self) -> Bool { @street().is_at_peace() }

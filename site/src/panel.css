@@ -59,3 +59,32 @@
   display: flex;
   gap: 0.5rem;
 }
+
+.gossip {
+  font-size: 0.85rem;
+  line-height: 1.35;
+}
+
+.gossip h3 {
+  margin: 0 0 0.4rem;
+  font: italic 1.05rem var(--font-heading);
+}
+
+.gossip ol {
+  margin: 0;
+  padding-left: 1.5rem;
+}
+
+.gossip li { margin: 0 0 0.7rem; }
+.gossip li::marker { font-weight: bold; }
+.gossip p { margin: 0; }
+.gossip .quiet { color: var(--muted-foreground); }
+
+.gossip .remark {
+  margin-top: 0.3rem;
+  padding: 0.3rem 0.5rem;
+  border-radius: 0.45rem;
+}
+
+.trade { background: #ffeab0; }
+.envy { background: #d9f3c2; }

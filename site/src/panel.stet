@@ -1,6 +1,8 @@
 // The words and buttons around the picture.
 import icons { Icon }
+import ./gossip
 import ./session
+import ./words
 
 pub view Heading() {
   <section class="heading">
@@ -26,10 +28,34 @@ pub view Tally() {
   </dl>
 }
 
+pub view Gossip() {
+  live stories = gossip.stories(session.game, session.residents, session.stage)
+
+  <section class="gossip">
+    <h3>"Heard over the fence"</h3>
+    if @stories.is_empty() {
+      <p class="quiet">"Nothing yet, but the curtains are twitching."</p>
+    }
+    <ol>
+      for story in @stories.reversed() {
+        <li value={story.number}>
+          <p>{story.deed}</p>
+          for i, remark in story.remarks key i {
+            <p class="remark {remark.topic.name}">{remark.text}</p>
+          }
+        </li>
+      }
+    </ol>
+  </section>
+}
+
 pub view Toolbar() {
   <div class="toolbar">
     <p role="status" class="prompt">{prompt()}</p>
     <div class="buttons">
+      if session.stage is not none {
+        <button on.click={session.skip_trades()}><Icon name={icons.fast_forward}/>"Skip"</button>
+      }
       <button disabled={session.moves == 0} on.click={session.undo()}>
         <Icon name={icons.undo_2}/>"Undo"
       </button>
@@ -43,6 +69,12 @@ pub view Toolbar() {
 // What the player can do next.
 fn prompt() -> Text {
   street = session.shown
+  match street.rings() {
+    [] => {}
+    [ring] => return "A ring has closed! {words.names(session.residents, ring)} trade."
+    rings => return "{rings.size} rings have closed, and they all trade at once!"
+  }
+
   if session.is_won { return "Nobody is green." }
   if session.notice == some(:no_hedge) {
     return "There's no spare hedge. Pick up one that's standing first."

@@ -7,19 +7,30 @@ import ./hand { Spot }
 import ./progress
 import ./street { Move }
 
+// Long enough for the ornaments to land, and for the next ring to be seen before it trades.
+const stage_time = 1700ms
+
 // Something to tell the player, until they next do anything.
 pub type Notice = no_hedge
 
 pub var location = requested()
 pub var puzzle = @location.puzzle()
 pub var game = Game(@puzzle.street)
+
+// The game has a move's outcome at once. This is how much of it has been shown, while there's more.
+pub var stage: Size? = none
 pub var held: Spot? = none
 pub var notice: Notice? = none
 
 pub live residents = cast.of_street(@puzzle.name, @puzzle.street.size())
-pub live shown = @game.street()
+
+pub live shown = match (@stage, @game.turns.last()) {
+  (some(index), some(turn)) => turn.cascade.stages[index]
+  else => @game.street()
+}
+
 pub live moves = @game.turns.size
-pub live is_won = @game.is_won()
+pub live is_won = @stage is none and @game.is_won()
 
 fn requested() -> Address { address.parse(router.fragment()) else progress.first_unwon() }
 
@@ -38,6 +49,8 @@ task follow_address {
 }
 
 pub fn choose(spot: Spot) {
+  // The player picked this on a street that's about to change, so it only hurries the trades along.
+  if @stage is not none { return skip_trades() }
   if @is_won { return }
   response = hand.respond(@game.street(), @held, spot)
   put_down()
@@ -57,14 +70,33 @@ pub fn put_down() {
 fn play(move: Move) {
   if not @game.play(move) { return }
   if @game.is_won() { progress.record(@location, @moves) }
+  show_trades(@game.turns[@moves - 1].cascade.stages.size - 1)
+}
+
+action show_trades(rounds: Size) {
+  restart if running
+
+  for round in 0..rounds {
+    @stage = round
+    await sleep(stage_time)
+  }
+
+  @stage = none
+}
+
+pub fn skip_trades() {
+  show_trades.stop()
+  @stage = none
 }
 
 pub fn undo() {
   put_down()
+  skip_trades()
   @game.undo()
 }
 
 pub fn start_over() {
   put_down()
+  skip_trades()
   @game = Game(@puzzle.street)
 }

@@ -12,6 +12,10 @@ pub fn listed(phrases: [Text]) -> Text {
 
 expect listed(["a"]) == "a" and listed(["a", "b", "c"]) == "a, b and c"
 
+pub fn names(residents: [Resident], houses: [Size]) -> Text {
+  listed(houses.map(house => Text(residents[house].title)))
+}
+
 pub fn between(residents: [Resident], fence: Fence) -> Text {
   "between {residents[fence.low].title} and {residents[fence.high].title}"
 }

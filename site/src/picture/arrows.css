@@ -11,7 +11,8 @@
   --casing: #7a4a00;
 }
 
-.strokes { animation: appear 350ms backwards; }
+.strokes { animation: appear 350ms 300ms backwards; }
+.on-ring .strokes { animation: appear 350ms 300ms backwards, tug 350ms 650ms infinite alternate; }
 .casing { fill: none; stroke: var(--casing); stroke-width: 11; }
 .shaft { fill: none; stroke: var(--color); stroke-width: 6; }
 
@@ -24,4 +25,8 @@
 
 @keyframes appear {
   from { opacity: 0; translate: -16px 0; }
+}
+
+@keyframes tug {
+  to { translate: 9px 0; }
 }
