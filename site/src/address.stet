@@ -24,6 +24,13 @@ pub fn Address.puzzle(self) -> Puzzle {
   }
 }
 
+// Where to go after a win.
+pub fn Address.next(self) -> Address? {
+  match self {
+    :village(number) => :village(try village.Number.of(number + 1))
+  }
+}
+
 // The line above the street's name.
 pub fn Address.caption(self) -> Text {
   match self {

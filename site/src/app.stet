@@ -4,6 +4,7 @@ import ./picture/board { Board }
 import ./picture/ornaments
 import ./session
 import ./street_map { StreetMap }
+import ./victory { Petals }
 
 view Page() {
   var shows_map = false
@@ -23,7 +24,10 @@ view Page() {
       <Gossip/>
     </div>
     <main>
-      <div class="scene"><Board key={session.location.slug()} shape={:wide}/></div>
+      <div class="scene">
+        <Board key={session.location.slug()} shape={:wide}/>
+        if session.is_won { <Petals/> }
+      </div>
       <Toolbar/>
     </main>
     if @shows_map { <StreetMap on.close={@shows_map = false}/> }

@@ -49,7 +49,6 @@
 }
 
 .prompt {
-  flex: 1;
   margin: 0;
   font-weight: 600;
   line-height: 1.3;
@@ -58,6 +57,7 @@
 .buttons {
   display: flex;
   gap: 0.5rem;
+  margin-left: auto;
 }
 
 .gossip {
@@ -77,7 +77,7 @@
 
 .gossip li { margin: 0 0 0.7rem; }
 .gossip li::marker { font-weight: bold; }
-.gossip p { margin: 0; }
+.gossip p { margin: 0; text-wrap: wrap; }
 .gossip .quiet { color: var(--muted-foreground); }
 
 .gossip .remark {

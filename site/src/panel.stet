@@ -2,6 +2,7 @@
 import icons { Icon }
 import ./gossip
 import ./session
+import ./victory { NextStreet, Verdict }
 import ./words
 
 pub view Heading() {
@@ -51,11 +52,16 @@ pub view Gossip() {
 
 pub view Toolbar() {
   <div class="toolbar">
-    <p role="status" class="prompt">{prompt()}</p>
+    <div role="status" class="prompt">
+      if session.is_won { <Verdict/> } else { {prompt()} }
+    </div>
+    if session.stage is not none {
+      <button class="ghost" on.click={session.skip_trades()}>
+        <Icon name={icons.fast_forward}/>"Skip"
+      </button>
+    }
     <div class="buttons">
-      if session.stage is not none {
-        <button on.click={session.skip_trades()}><Icon name={icons.fast_forward}/>"Skip"</button>
-      }
+      if session.is_won { <NextStreet/> }
       <button disabled={session.moves == 0} on.click={session.undo()}>
         <Icon name={icons.undo_2}/>"Undo"
       </button>
@@ -75,7 +81,6 @@ fn prompt() -> Text {
     rings => return "{rings.size} rings have closed, and they all trade at once!"
   }
 
-  if session.is_won { return "Nobody is green." }
   if session.notice == some(:no_hedge) {
     return "There's no spare hedge. Pick up one that's standing first."
   }

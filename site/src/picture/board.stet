@@ -82,6 +82,7 @@ view Households(street: Street, layout: Layout) {
       resident={resident}
       at={layout.resident_spot(house)}
       pointing={if target != house { degrees } else { none }}
+      is_cheering={session.is_won}
     />
   }
 }

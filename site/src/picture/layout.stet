@@ -81,14 +81,16 @@ pub fn Layout.wall(self, house: Int) -> Area {
   }
 }
 
-pub fn Layout.ranking_cell_size(self) -> F64 {
+fn Layout.ranking_step(self) -> F64 {
   wall = @wall(0)
-  min((max(wall.width, wall.height) - 6.0) / F64(@houses), 39.0)
+  min((max(wall.width, wall.height) - 6.0) / F64(@houses), 48.0)
 }
+
+pub fn Layout.ranking_cell_size(self) -> F64 { min(@ranking_step() - 1.0, 38.0) }
 
 // A ranking reads from the left of a wide house, or from the top of a tall one.
 pub fn Layout.ranking_spot(self, house: Int, place: Int) -> Point {
-  offset = (F64(place) - F64(@houses - 1) / 2.0) * @ranking_cell_size()
+  offset = (F64(place) - F64(@houses - 1) / 2.0) * @ranking_step()
   middle = @wall(house).center()
   if @shape == :wide { middle.plus(offset, -6.0) } else { middle.plus(0.0, offset) }
 }

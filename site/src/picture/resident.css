@@ -22,6 +22,11 @@
 
 .green .skin { fill: #4fc23a; }
 .green .figure { animation: fume 2.6s infinite; }
+.cheering .figure { animation: jump 300ms 500ms 10 alternate ease-out; }
+
+@keyframes jump {
+  to { translate: 0 -14px; }
+}
 
 @keyframes fume {
   0%, 16%, 100% { translate: 0 0; }

@@ -3,10 +3,15 @@ import ../cast { Hairstyle, Resident }
 import ./layout { Point }
 
 // `pointing` is the direction of what they envy, in degrees, and is none if they're content.
-pub view Neighbor(resident: Resident, at: Point, pointing: F64?) {
+pub view Neighbor(resident: Resident, at: Point, pointing: F64?, is_cheering: Bool) {
   live faces_left = pointing is some(degrees) and degrees.abs() > 90.0
 
-  <g class="neighbor" class.green={pointing is not none} transform={at.translation()}>
+  <g
+    class="neighbor"
+    class.green={pointing is not none}
+    class.cheering={is_cheering}
+    transform={at.translation()}
+  >
     <ellipse class="shadow" cy="41" rx="24" ry="6"/>
     <g
       class="figure"
@@ -17,15 +22,24 @@ pub view Neighbor(resident: Resident, at: Point, pointing: F64?) {
       <path class="shoes" d="M-13 41q0-7 11-7v7zM13 41q0-7-11-7v7z"/>
       <path class="coat" d="M-18 35q-2-32 18-33q20 1 18 33z"/>
       <Head hairstyle={resident.hairstyle} pointing={pointing}/>
-      <Arm side={-1.0} pointing={if @faces_left { pointing } else { none }}/>
-      <Arm side={1.0} pointing={if not @faces_left { pointing } else { none }}/>
+      <Arm
+        side={-1.0}
+        pointing={if @faces_left { pointing } else { none }}
+        is_raised={is_cheering}
+      />
+      <Arm
+        side={1.0}
+        pointing={if not @faces_left { pointing } else { none }}
+        is_raised={is_cheering}
+      />
     </g>
   </g>
 }
 
 // A level arm would seem to point at its owner's own ornament, so it's raised a little.
-view Arm(side: F64, pointing: F64?) {
-  live degrees = pointing.map(it => it - side * 24.0) else (90.0 - side * 22.0)
+view Arm(side: F64, pointing: F64?, is_raised: Bool) {
+  live resting = 90.0 - side * (if is_raised { 120.0 } else { 22.0 })
+  live degrees = pointing.map(it => it - side * 24.0) else @resting
 
   <g transform="translate({side * 13.0} 12)">
     <g class="arm" transform="rotate({@degrees})">

@@ -23,3 +23,8 @@
 }
 
 .blossom .fruit { stroke: #fff5f5; }
+
+.tuft, .petals, .pollen { fill: none; stroke-linecap: round; }
+.tuft { stroke: #b2c783; stroke-width: 2; }
+.petals { stroke: #f4f7e3; stroke-width: 6; }
+.pollen { stroke: #efd36f; stroke-width: 4; }

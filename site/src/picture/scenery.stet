@@ -6,6 +6,8 @@ const far = 3000.0
 pub view Scenery(layout: Layout) {
   <g aria-hidden="true">
     <rect class="meadow" x={-far} y={-far} width={3.0 * far} height={2.0 * far}/>
+    <Daisies/>
+    <rect fill="url(#daisies)" x={-far} y={-far} width={3.0 * far} height={2.0 * far}/>
     if layout.shape == :wide {
       <Sky horizon={layout.garden(0).y}/>
       <Road top={layout.house(1).y + layout.house(1).height}/>
@@ -14,11 +16,19 @@ pub view Scenery(layout: Layout) {
   </g>
 }
 
+view Daisies() {
+  <pattern id="daisies" width="170" height="140" patternUnits="userSpaceOnUse">
+    <path class="tuft" d="M30 40l-3-7m3 7v-9m0 9l4-7M118 112l-3-7m3 7v-9m0 9l4-7"/>
+    <path class="petals" d="M124 30h0m6 0h0m-6 6h0m6 0h0M52 96h0m6 0h0m-6 6h0m6 0h0"/>
+    <path class="pollen" d="M127 33h0M55 99h0"/>
+  </pattern>
+}
+
 view Sky(horizon: F64) {
   <g transform="translate(0 {horizon})">
     <rect class="sky" x={-far} y={-far} width={3.0 * far} height={far}/>
     for i in -3..7 {
-      <g transform="translate({i * 330 + 20} {-170 - (i * 67).floor_mod(110)})">
+      <g transform="translate({i * 270 - 120} {-75 - (i * 67).floor_mod(130)})">
         <path
           class="cloud"
           d="M0 0a17 17 0 0 1 6-33a27 27 0 0 1 51-8a21 21 0 0 1 30 15a13 13 0 0 1 0 26z"

@@ -1,0 +1,44 @@
+// What's shown once nobody is green.
+import icons { Icon }
+import ./picture/rosette { Prize }
+import ./puzzle { rosette_for }
+import ./session
+
+pub view Verdict() {
+  live par = session.puzzle.par()
+  live rosette = rosette_for(session.moves, @par)
+
+  <div class="verdict">
+    <span class="prize"><Prize rosette={@rosette}/></span>
+    <p>
+      <strong>"Peace in {session.moves.with_noun("move", "moves")}!"</strong>
+      if @rosette == :gold {
+        "Gold. It can't be done in fewer."
+      } else {
+        "{@rosette.label}. Win in {@par.with_noun("move", "moves")} for gold."
+      }
+    </p>
+  </div>
+}
+
+pub view NextStreet() {
+  if session.location.next() is some(next) {
+    <a class="button primary" href="#{next.slug()}" autofocus>
+      "Next street"<Icon name={icons.arrow_right}/>
+    </a>
+  }
+}
+
+// The steps are primes, which scatter the petals well enough.
+pub view Petals() {
+  <div class="petals" aria-hidden="true">
+    for i in 0..48 {
+      <i
+        style.left="{i * 37 % 100}%"
+        style.animation-delay="{500 + i * 173 % 1400}ms"
+        style.animation-duration="{2200 + i * 311 % 1300}ms"
+        style.background-color="hsl({300 + i * 29 % 110} 95% 72%)"
+      ></i>
+    }
+  </div>
+}
