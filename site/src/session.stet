@@ -62,6 +62,21 @@ pub fn choose(spot: Spot) {
   }
 }
 
+// Starts a drag. Returns false if there's nothing here that can be dragged just now.
+pub fn pick_up(spot: Spot) -> Bool {
+  if @stage is not none or @is_won or not hand.has_piece(@game.street(), spot) { return false }
+  put_down()
+  @held = spot
+  true
+}
+
+// Ends a drag. Unless the drop makes a move, the piece goes back where it was.
+pub fn drop_on(spot: Spot?) {
+  response = spot.map(it => hand.respond(@game.street(), @held, it))
+  put_down()
+  if response is some(:play(move)) { play(move) }
+}
+
 pub fn put_down() {
   @held = none
   @notice = none

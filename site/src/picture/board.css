@@ -15,5 +15,5 @@
 .lawn.green { fill: #b5e88a; }
 .stripe { fill: rgb(255 255 255 / 0.16); }
 .layers { pointer-events: none; }
-.hedge { transition: translate 150ms; }
-.hedge.held { translate: 0 -7px; }
+.hedge { transition: translate 150ms, opacity 150ms; }
+.hedge.held { translate: 0 -7px; opacity: 0.6; }

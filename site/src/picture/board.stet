@@ -4,10 +4,11 @@ import ../session
 import ../street { Street }
 import ./arrows { Arrows }
 import ./controls { Controls, Openings }
+import ./drag
 import ./fences { Hedge, Pickets }
 import ./house { House }
 import ./layout { Layout, Shape }
-import ./pieces { Pieces }
+import ./pieces { CarriedHedge, Pieces }
 import ./resident { Neighbor }
 import ./scenery { Scenery }
 
@@ -20,6 +21,11 @@ pub view Board(shape: Shape) {
     viewBox="{@bounds.x} {@bounds.y} {@bounds.width} {@bounds.height}"
     role="group"
     aria-label="The street"
+    on.pointermove={drag.follow(@layout, event)}
+    on.pointerup={drag.end(@layout, event)}
+    on.pointercancel={drag.cancel()}
+    // A press on the street before this one will never be let go.
+    on.mount={drag.cancel()}
   >
     <g class="layers">
       <Scenery layout={@layout}/>
@@ -30,6 +36,7 @@ pub view Board(shape: Shape) {
       <Openings layout={@layout}/>
       <Households street={session.shown} layout={@layout}/>
       <Pieces street={session.shown} layout={@layout}/>
+      <CarriedHedge/>
     </g>
   </svg>
 }

@@ -10,6 +10,7 @@
 .outline { pointer-events: none; }
 
 .target { fill: transparent; }
+.handle { cursor: grab; }
 
 .outline {
   fill: transparent;
@@ -22,6 +23,7 @@
   .spot:hover .outline { fill: rgb(255 255 255 / 0.5); }
 }
 
+.spot.under-drag .outline,
 .spot[aria-pressed="true"] .outline {
   fill: rgb(255 255 255 / 0.7);
   stroke: var(--chosen);

@@ -4,6 +4,7 @@ import ../fence { Fence }
 import ../hand { Spot }
 import ../session
 import ../words
+import ./drag
 import ./layout { Layout }
 
 pub view Controls(layout: Layout) {
@@ -21,6 +22,7 @@ view GardenButton(layout: Layout, house: Size) {
   live area = layout.garden(house)
 
   <Button
+    layout={layout}
     spot={:garden(house)}
     id="garden-{house}"
     aria-label="{session.residents[house].title}'s garden"
@@ -35,15 +37,20 @@ view GardenButton(layout: Layout, house: Size) {
       rx="16"
     />
     <rect class="target" x={@area.x} y={@area.y} width={@area.width} height={@area.height}/>
+    <g transform={layout.ornament_spot(house).translation()}>
+      <Handle spot={:garden(house)} width={96.0} height={96.0}/>
+    </g>
   </Button>
 }
 
 view FenceButton(layout: Layout, between: Fence) {
   live line = layout.fence(between)
   live half = @line.length() / 2.0
-  live kind = if session.shown.hedges.has(between) { "Hedge" } else { "Fence" }
+  live has_hedge = session.shown.hedges.has(between)
+  live kind = if @has_hedge { "Hedge" } else { "Fence" }
 
   <Button
+    layout={layout}
     spot={:fence(between)}
     id="fence-{between.low}-{between.high}"
     aria-label="{@kind} {words.between(session.residents, between)}"
@@ -52,18 +59,39 @@ view FenceButton(layout: Layout, between: Fence) {
     <g transform="{@line.middle().translation()} rotate({@line.degrees()})">
       <rect class="outline" x={-@half} y="-26" width={2.0 * @half} height="52" rx="24"/>
       <rect class="target" x={-@half} y="-24" width={2.0 * @half} height="48"/>
+      if @has_hedge {
+        <Handle spot={:fence(between)} width={2.0 * @half} height={48.0}/>
+      }
     </g>
   </Button>
 }
 
-view Button(spot: Spot, children: view(), ...g) {
+// A finger on a handle drags its piece, and a finger anywhere else scrolls the page. Browsers
+// ignore the style `touch-action` inside an SVG, so it takes a handler.
+view Handle(spot: Spot, width: F64, height: F64) {
+  <rect
+    class="target handle"
+    x={-width / 2.0}
+    y={-height / 2.0}
+    width={width}
+    height={height}
+    on.pointerdown={drag.begin(spot, event, is_on_handle: true)}
+    on.touchmove.prevent={}
+  />
+}
+
+view Button(layout: Layout, spot: Spot, children: view(), ...g) {
   <g
     class="spot"
     role="button"
     tabindex="0"
     aria-pressed={session.held == spot}
     aria-disabled={session.is_won}
-    on.click={session.choose(spot)}
+    class.under-drag={drag.target(layout) == spot}
+    on.pointerdown={drag.begin(spot, event, is_on_handle: false)}
+    // With this handler too, the pointer is followed even outside the picture.
+    on.pointermove={}
+    on.click={drag.click(spot)}
     on.keydown.enter={if not event.repeat { session.choose(spot) }}
     on.keydown.space.prevent={if not event.repeat { session.choose(spot) }}
     ...

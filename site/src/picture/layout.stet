@@ -116,6 +116,11 @@ pub fn Line.at(self, share: F64) -> Point {
 
 pub fn Line.middle(self) -> Point { @at(0.5) }
 
+// This is only for a line that runs straight down or to the right.
+fn Line.distance_to(self, point: Point) -> F64 {
+  point.distance_to(Point { x: point.x.clamp(@from.x, @to.x), y: point.y.clamp(@from.y, @to.y) })
+}
+
 pub fn Line.degrees(self) -> F64 { @from.degrees_to(@to) }
 
 // A fence's line runs down or to the right.
@@ -128,4 +133,31 @@ pub fn Layout.fence(self, fence: Fence) -> Line {
   }
 
   Line { from: @point(start, 0.0), to: end }
+}
+
+// The picture is scaled to fit its element, and centered there.
+pub fn Layout.from_pixels(self, pixels: Point, width: F64, height: F64) -> Point {
+  bounds = @bounds()
+  scale = min(width / bounds.width, height / bounds.height)
+  bounds.center().plus((pixels.x - width / 2.0) / scale, (pixels.y - height / 2.0) / scale)
+}
+
+// The house whose garden or building is at this point.
+pub fn Layout.lot_at(self, point: Point) -> Size? {
+  for house in 0..@houses {
+    if @garden(house).has(point) or @house(house).has(point) { return house }
+  }
+
+  none
+}
+
+// The nearest fence, if it's close enough to be the one that's meant.
+pub fn Layout.fence_near(self, point: Point) -> Fence? {
+  var nearest: Fence? = none, least = 55.0
+  for between in fence.all_among(@houses) {
+    distance = @fence(between).distance_to(point)
+    if distance < least { (nearest, least) = (between, distance) }
+  }
+
+  nearest
 }

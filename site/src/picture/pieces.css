@@ -1,4 +1,5 @@
 .piece { transition: transform 600ms cubic-bezier(0.5, 0, 0.2, 1); }
+.piece.dragged { transition: none; }
 .shadow { fill: var(--shadow); }
 
 .hop {

@@ -1,0 +1,91 @@
+import test_tabs { BrowserTab, css, open_blank_tab, open_tab }
+import ../reading { fence, figure, garden, gardens }
+
+with test_tabs
+
+fn carry_gnome_to(tab: BrowserTab, target: Str) {
+  tab.hover(garden(1))
+  tab.pointer_down()
+  tab.point_at(garden(1), 30.0, 30.0)
+  tab.hover(target)
+}
+
+fn expect_nothing_happened(tab: BrowserTab) {
+  expect gardens(tab) == [:flamingo, :gnome, :duck, :fountain]
+  expect figure(tab, "moves") == 0 and tab.count(css(".held")) == 0
+}
+
+test "dragging an ornament to another garden swaps them, whatever the window's shape" {
+  tab = open_tab("/")
+  tab.resize(each(1000, 2000), 800)
+  carry_gnome_to(tab, garden(3))
+  expect tab.count(css(".piece.dragged")) == 1 and tab.count(css("#garden-3.under-drag")) == 1
+  tab.pointer_up()
+  expect gardens(tab) == [:flamingo, :fountain, :duck, :gnome]
+  expect figure(tab, "moves") == 1 and tab.count(css(".held")) == 0
+
+  tab.click(garden(0))
+  expect tab.count(css(".held")) == 1
+}
+
+test "an ornament that's dropped off the street, or back home, costs nothing" {
+  tab = open_tab("/")
+  carry_gnome_to(tab, each(css("h1"), garden(1)))
+  tab.pointer_up()
+  expect_nothing_happened(tab)
+}
+
+test "Escape calls off a drag" {
+  tab = open_tab("/")
+  carry_gnome_to(tab, garden(3))
+  tab.press("escape")
+  tab.pointer_up()
+  expect_nothing_happened(tab)
+}
+
+test "a drag replaces whatever a click had picked up" {
+  tab = open_tab("/")
+  tab.click(garden(0))
+  carry_gnome_to(tab, garden(3))
+  tab.pointer_up()
+  expect gardens(tab) == [:flamingo, :fountain, :duck, :gnome]
+}
+
+test "a hedge is dragged to another fence" {
+  tab = open_tab("/#street-4")
+  tab.hover(fence(0, 2))
+  tab.pointer_down()
+  tab.hover(fence(1, 3))
+  tab.pointer_up()
+  expect tab.count(css(".hedge[data-fence='1 3']")) == 1 and figure(tab, "moves") == 1
+}
+
+test "a finger drags an ornament, and a touch that's interrupted puts it back" {
+  tab = open_blank_tab()
+  tab.add_touch_screen()
+  tab.visit("/")
+  for is_interrupted in [true, false] {
+    tab.finger_down(css("#garden-1 .handle"), 50.0, 50.0)
+    tab.finger_move(garden(3), 100.0, 100.0)
+    expect tab.count(css(".piece.dragged")) == 1
+    if is_interrupted {
+      tab.cancel_touch()
+      expect_nothing_happened(tab)
+    } else {
+      tab.finger_up()
+      expect gardens(tab) == [:flamingo, :fountain, :duck, :gnome]
+    }
+  }
+}
+
+test "a press that began on another street drags nothing on this one" {
+  tab = open_tab("/#street-1")
+  tab.click("Streets")
+  tab.click(css("a[href='#street-15']"))
+  tab.hover(garden(7))
+  tab.pointer_down()
+  tab.back()
+  tab.hover(garden(1))
+  tab.pointer_up()
+  expect_nothing_happened(tab)
+}
