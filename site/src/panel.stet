@@ -1,9 +1,9 @@
 // The words and buttons around the picture.
 import icons { Icon }
 import ./gossip
+import ./prompt
 import ./session
 import ./victory { NextStreet, Verdict }
-import ./words
 
 pub view Heading() {
   <section class="heading">
@@ -53,7 +53,7 @@ pub view Gossip() {
 pub view Toolbar() {
   <div class="toolbar">
     <div role="status" class="prompt">
-      if session.is_won { <Verdict/> } else { {prompt()} }
+      if session.is_won { <Verdict/> } else { {prompt.text()} }
     </div>
     if session.stage is not none {
       <button class="ghost" on.click={session.skip_trades()}>
@@ -61,7 +61,11 @@ pub view Toolbar() {
       </button>
     }
     <div class="buttons">
-      if session.is_won { <NextStreet/> }
+      if session.is_won {
+        <NextStreet/>
+      } else {
+        <button on.click={session.ask_for_hint()}><Icon name={icons.lightbulb}/>"Hint"</button>
+      }
       <button disabled={session.moves == 0} on.click={session.undo()}>
         <Icon name={icons.undo_2}/>"Undo"
       </button>
@@ -70,27 +74,4 @@ pub view Toolbar() {
       </button>
     </div>
   </div>
-}
-
-// What the player can do next.
-fn prompt() -> Text {
-  street = session.shown
-  match street.rings() {
-    [] => {}
-    [ring] => return "A ring has closed! {words.names(session.residents, ring)} trade."
-    rings => return "{rings.size} rings have closed, and they all trade at once!"
-  }
-
-  if session.notice == some(:no_hedge) {
-    return "There's no spare hedge. Pick up one that's standing first."
-  }
-
-  match session.held {
-    some(:garden(house)) =>
-      "Swap the {street.ornaments[house].label} with what? Pick any other garden."
-    some(:fence(_)) => "Pick a bare fence to move this hedge to."
-    none if street.spare_hedges > 0 => "Pick an ornament to swap, or a fence to raise a hedge on."
-    none if street.hedges.size > 0 => "Pick an ornament to swap, or a hedge to move."
-    none => "Pick an ornament, and then another to swap it with."
-  }
 }

@@ -4,6 +4,7 @@ import ./address { Address }
 import ./cast
 import ./game { Game }
 import ./hand { Spot }
+import ./hints { Hint }
 import ./progress
 import ./street { Move }
 
@@ -21,6 +22,7 @@ pub var game = Game(@puzzle.street)
 pub var stage: Size? = none
 pub var held: Spot? = none
 pub var notice: Notice? = none
+pub var hint: Hint? = none
 
 pub live residents = cast.of_street(@puzzle.name, @puzzle.street.size())
 
@@ -84,6 +86,7 @@ pub fn put_down() {
 
 fn play(move: Move) {
   if not @game.play(move) { return }
+  @hint = none
   if @game.is_won() { progress.record(@location, @moves) }
   show_trades(@game.turns[@moves - 1].cascade.stages.size - 1)
 }
@@ -104,14 +107,24 @@ pub fn skip_trades() {
   @stage = none
 }
 
+pub fn ask_for_hint() {
+  settle_down()
+  if not @game.is_won() { @hint = hints.for_game(@puzzle, @game) }
+}
+
 pub fn undo() {
-  put_down()
-  skip_trades()
+  settle_down()
   @game.undo()
 }
 
 pub fn start_over() {
+  settle_down()
+  @game = Game(@puzzle.street)
+}
+
+// Drops everything that belongs to the street as it's shown now.
+fn settle_down() {
   put_down()
   skip_trades()
-  @game = Game(@puzzle.street)
+  @hint = none
 }

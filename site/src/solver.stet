@@ -47,6 +47,6 @@ pub fn moves_on(street: Street) -> List<Move> {
 }
 
 // Hedges are all alike, so the order that they were raised in makes no difference.
-fn fingerprint(street: Street) -> (List<Ornament>, List<Fence>) {
+pub fn fingerprint(street: Street) -> (List<Ornament>, List<Fence>) {
   (copy street.ornaments, street.hedges.sorted_by(hedge => (hedge.low, hedge.high)))
 }

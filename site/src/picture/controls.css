@@ -23,6 +23,13 @@
   .spot:hover .outline { fill: rgb(255 255 255 / 0.5); }
 }
 
+.spot.hinted .outline {
+  fill: rgb(255 240 170 / 0.75);
+  stroke: #d97800;
+  stroke-dasharray: 10 7;
+  animation: march 700ms linear infinite;
+}
+
 .spot.under-drag .outline,
 .spot[aria-pressed="true"] .outline {
   fill: rgb(255 255 255 / 0.7);
@@ -36,4 +43,8 @@
   stroke: #2c6b4a;
   stroke-width: 2.2;
   stroke-linecap: round;
+}
+
+@keyframes march {
+  to { stroke-dashoffset: -17; }
 }

@@ -87,6 +87,7 @@ view Button(layout: Layout, spot: Spot, children: view(), ...g) {
     tabindex="0"
     aria-pressed={session.held == spot}
     aria-disabled={session.is_won}
+    class.hinted={session.hint is some(hint) and hint.involves(spot)}
     class.under-drag={drag.target(layout) == spot}
     on.pointerdown={drag.begin(spot, event, is_on_handle: false)}
     // With this handler too, the pointer is followed even outside the picture.
