@@ -38,7 +38,7 @@ view GardenButton(layout: Layout, house: Size) {
     />
     <rect class="target" x={@area.x} y={@area.y} width={@area.width} height={@area.height}/>
     <g transform={layout.ornament_spot(house).translation()}>
-      <Handle spot={:garden(house)} width={96.0} height={96.0}/>
+      <Handle width={96.0} height={96.0}/>
     </g>
   </Button>
 }
@@ -60,7 +60,7 @@ view FenceButton(layout: Layout, between: Fence) {
       <rect class="outline" x={-@half} y="-26" width={2.0 * @half} height="52" rx="24"/>
       <rect class="target" x={-@half} y="-24" width={2.0 * @half} height="48"/>
       if @has_hedge {
-        <Handle spot={:fence(between)} width={2.0 * @half} height={48.0}/>
+        <Handle width={2.0 * @half} height={48.0}/>
       }
     </g>
   </Button>
@@ -68,14 +68,14 @@ view FenceButton(layout: Layout, between: Fence) {
 
 // A finger on a handle drags its piece, and a finger anywhere else scrolls the page. Browsers
 // ignore the style `touch-action` inside an SVG, so it takes a handler.
-view Handle(spot: Spot, width: F64, height: F64) {
+view Handle(width: F64, height: F64) {
   <rect
     class="target handle"
     x={-width / 2.0}
     y={-height / 2.0}
     width={width}
     height={height}
-    on.pointerdown={drag.begin(spot, event, is_on_handle: true)}
+    on.touchstart={drag.grip()}
     on.touchmove.prevent={}
   />
 }
@@ -89,7 +89,7 @@ view Button(layout: Layout, spot: Spot, children: view(), ...g) {
     aria-disabled={session.is_won}
     class.hinted={session.hint is some(hint) and hint.involves(spot)}
     class.under-drag={drag.target(layout) == spot}
-    on.pointerdown={drag.begin(spot, event, is_on_handle: false)}
+    on.pointerdown={drag.begin(spot, event)}
     // With this handler too, the pointer is followed even outside the picture.
     on.pointermove={}
     on.click={drag.click(spot)}

@@ -7,8 +7,8 @@ import ./layout { Layout, Point }
 // How many pixels a press can wander and still be a click.
 const slack = 8.0
 
-// `origin` is in the window's pixels.
-data Press { spot: Spot, pointer: Int, origin: Point }
+// `origin` is in the window's pixels. A finger that may be scrolling the page drags nothing.
+data Press { spot: Spot, pointer: Int, origin: Point, may_scroll: Bool }
 
 var press: Press? = none
 var pointer_at: Point? = none
@@ -19,19 +19,21 @@ var has_dragged = false
 // Where the piece in hand is, while it's being dragged. Escape or Undo can take it away midway.
 pub live position = if session.held is not none { @pointer_at } else { none }
 
-// A finger that isn't on a piece's handle may be about to scroll, so it starts no drag.
-pub fn begin(spot: Spot, event: PointerEvent, is_on_handle: Bool) {
+pub fn begin(spot: Spot, event: PointerEvent) {
   if event.button != 0 or @pointer_at is not none { return }
   @has_dragged = false
-  if is_on_handle or not event.touch {
-    @press = Press { spot, pointer: event.id, origin: in_window(event) }
-  }
+  @press = Press { spot, pointer: event.id, origin: in_window(event), may_scroll: event.touch }
+}
+
+// The finger that has just pressed is on a piece itself, and not merely on its lawn.
+pub fn grip() {
+  if edit @press is some(current) { current.may_scroll = false }
 }
 
 // The event has to be the picture's own, since its position is measured from there.
 pub fn follow(layout: Layout, event: PointerEvent) {
   current = @press else return
-  if current.pointer != event.id { return }
+  if current.pointer != event.id or current.may_scroll { return }
   if not @has_dragged {
     if in_window(event).distance_to(current.origin) < slack { return }
     if not session.pick_up(current.spot) { return }
