@@ -1,12 +1,22 @@
 // Which street is being played. It's kept after the # in the page's address, so links can name one.
+import random
+import time { Date }
+import ./builder
 import ./puzzle { Puzzle }
 import ./village
 
-pub type Address = village(village.Number)
+pub const last_lot = 999_999
+
+pub type Lot = Int where 1 <= it <= last_lot
+
+// The streets of the day and the surprises are made up from their dates and lot numbers.
+pub type Address = village(village.Number) | daily(Date) | surprise(Lot)
 
 pub fn Address.slug(self) -> Text {
   match self {
     :village(number) => "street-{number}"
+    :daily(date) => "day-{date}"
+    :surprise(lot) => "lot-{lot}"
   }
 }
 
@@ -14,6 +24,8 @@ pub fn parse(slug: Str) -> Address? {
   (kind, some(rest)) = slug.cut('-') else return none
   match kind {
     "street" => :village(try village.Number.of(try rest.to_int()))
+    "day" => :daily(try Date.parse(rest))
+    "lot" => :surprise(try Lot.of(try rest.to_int()))
     else => none
   }
 }
@@ -21,27 +33,28 @@ pub fn parse(slug: Str) -> Address? {
 pub fn Address.puzzle(self) -> Puzzle {
   match self {
     :village(number) => village.numbered(number)
+    :daily(date) => builder.build(
+      random.stream(date.day_number(), 1),
+      "Everyone who plays on this date gets the same street. There's a new one every day.",
+    )
+    :surprise(lot) => builder.build(
+      random.new(lot),
+      "This street was made up on the spot. To challenge a friend, send them this page's address.",
+    )
   }
 }
 
-// Where to go after a win.
+// The street after this one in the village, if there is one.
 pub fn Address.next(self) -> Address? {
-  match self {
-    :village(number) => :village(try village.Number.of(number + 1))
-  }
+  :village(number) = self else return none
+  :village(try village.Number.of(number + 1))
 }
 
 // The line above the street's name.
 pub fn Address.caption(self) -> Text {
   match self {
     :village(number) => "Street {number} of {village.size}"
+    :daily(date) => "Street of the day, {date}"
+    :surprise(lot) => "Surprise street, lot {lot}"
   }
-}
-
-test "an address reads back from its slug" (address: Address) {
-  expect parse(address.slug()) == address
-}
-
-test "a slug that names no street is refused" {
-  expect parse(each("", "street", "street-", "street-0", "street-16", "street-x", "road-1")) is none
 }

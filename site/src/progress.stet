@@ -13,6 +13,8 @@ live results = storage.slot("results", Results {})
 pub fn best(address: Address) -> Int? { @results.value.fewest_moves.get(address.slug()) }
 
 pub fn record(address: Address, moves: Int) {
+  // The map never shows a surprise again, so its result would only take up room.
+  if address is :surprise(_) { return }
   slug = address.slug()
   @results.change(it => it.fewest_moves[slug] = min(moves, it.fewest_moves.get(slug) else moves))
 }

@@ -50,6 +50,10 @@ task follow_address {
   if router.fragment() != wanted.slug() { router.replace("#{wanted.slug()}") }
 }
 
+pub fn open_a_surprise() {
+  router.push("#{Address.surprise(1 + Random.below(address.last_lot)).slug()}")
+}
+
 pub fn choose(spot: Spot) {
   // The player picked this on a street that's about to change, so it only hurries the trades along.
   if @stage is not none { return skip_trades() }

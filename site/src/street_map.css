@@ -3,7 +3,13 @@
   max-width: calc(100vw - 1.5rem);
 }
 
-ol {
+h3 {
+  margin: 1rem 0 0.5rem;
+  font: italic 1.1rem var(--font-heading);
+}
+
+ol,
+ul {
   display: grid;
   grid-template-columns: repeat(auto-fill, minmax(15rem, 1fr));
   gap: 0.5rem;
@@ -18,6 +24,7 @@ li { margin: 0; }
   display: flex;
   align-items: center;
   gap: 0.6rem;
+  width: 100%;
   height: 100%;
   min-height: 3.75rem;
   padding: 0.4rem 0.7rem;
@@ -25,6 +32,7 @@ li { margin: 0; }
   border-radius: 0.7rem;
   background: var(--sand);
   color: var(--ink);
+  text-align: left;
   text-decoration: none;
 }
 

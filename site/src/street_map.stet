@@ -1,4 +1,6 @@
 // The dialog for choosing a street.
+import icons { Icon }
+import time
 import widgets/dialog
 import ./address { Address }
 import ./picture/rosette { Prize }
@@ -8,6 +10,8 @@ import ./session
 import ./village
 
 pub view StreetMap(on.close) {
+  var today = time.date(Clock.now() + 1m * Window.utc_offset_minutes())
+
   <dialog.Dialog class="map" aria-label="The village" on.close={on.close()}>
     <header>
       <h2>"The village"</h2>
@@ -15,13 +19,35 @@ pub view StreetMap(on.close) {
     </header>
     <ol>
       for number in 1..=village.size {
-        <li><Sign address={:village(number)} label="{number}" on.choose={on.close()}/></li>
+        <li><Sign address={:village(number)} on.choose={on.close()}>"{number}"</Sign></li>
       }
     </ol>
+    <h3>"Further afield"</h3>
+    <ul>
+      <li>
+        <Sign address={:daily(@today)} on.choose={on.close()}>
+          <Icon name={icons.calendar_days}/>
+        </Sign>
+      </li>
+      <li>
+        <button
+          class="sign plain"
+          on.click={
+            session.open_a_surprise()
+            on.close()
+          }
+        >
+          <span class="label"><Icon name={icons.dices}/></span>
+          <span class="words">
+            <strong>"Surprise me"</strong><small>"A new street every time"</small>
+          </span>
+        </button>
+      </li>
+    </ul>
   </dialog.Dialog>
 }
 
-view Sign(address: Address, label: Str, on.choose) {
+view Sign(address: Address, on.choose, children: view()) {
   live street = address.puzzle()
   live best = progress.best(address)
 
@@ -31,9 +57,11 @@ view Sign(address: Address, label: Str, on.choose) {
     aria-current={if address == session.location { "page" }}
     on.click={on.choose()}
   >
-    <span class="label">{label}</span>
+    <span class="label">children()</span>
     <span class="words">
-      <strong>{@street.name}</strong>
+      <strong>
+        if address is :daily(_) { "Street of the day" } else { {@street.name} }
+      </strong>
       <small>
         "{@street.street.size()} houses · par {@street.par()}"
         if @best is some(moves) { " · best {moves}" }

@@ -1,4 +1,4 @@
-import test_tabs { BrowserTab, css, open_tab, role }
+import test_tabs { BrowserTab, css, open_tab, role, wait }
 import ./reading { figure, garden, swap }
 
 with test_tabs
@@ -56,4 +56,26 @@ test "two tabs keep each other's results" {
   second.click(reading.fence(1, 2))
   first.click("Streets")
   expect first.count(css(".sign .rosette.gold")) == 2
+}
+
+test "the street of the day is the same in another browser, and changes the next day" {
+  (mine, theirs) = (open_tab("/"), open_tab("/", browser: "theirs"))
+  for tab in [mine, theirs] {
+    tab.click("Streets")
+    tab.click(css("a[href^='#day-']"))
+  }
+
+  expect mine.screen() == theirs.screen() and mine.address().starts_with("/#day-")
+  wait(24h)
+  mine.click("Streets")
+  mine.click(css("a[href^='#day-']"))
+  expect mine.address() != theirs.address()
+}
+
+test "a friend who's sent a surprise street's address gets the same street" {
+  tab = open_tab("/")
+  tab.click("Streets")
+  tab.click(css("button.sign"))
+  expect tab.address().starts_with("/#lot-") and figure(tab, "green") >= 3
+  expect open_tab(tab.address(), browser: "friend").screen() == tab.screen()
 }

@@ -26,6 +26,10 @@ pub view NextStreet() {
     <a class="button primary" href="#{next.slug()}" autofocus>
       "Next street"<Icon name={icons.arrow_right}/>
     </a>
+  } else {
+    <button class="primary" autofocus on.click={session.open_a_surprise()}>
+      <Icon name={icons.dices}/>"Surprise me"
+    </button>
   }
 }
 
