@@ -46,3 +46,34 @@ nav {
   display: flex;
   gap: 0.4rem;
 }
+
+/* In one column the page scrolls, and the gossip goes below the picture. */
+@media (max-width: 56rem) {
+  .page {
+    display: flex;
+    flex-direction: column;
+    height: auto;
+    min-height: 100dvh;
+  }
+
+  .side,
+  main { display: contents; }
+
+  header {
+    flex-direction: row;
+    align-items: center;
+    justify-content: space-between;
+    padding: 0.6rem 0.9rem;
+  }
+
+  h1 { font-size: 1.5rem; }
+  h1 small { font-size: 0.8rem; }
+
+  .scene { border-block: 2px solid var(--ink); }
+
+  .news {
+    order: 1;
+    flex: 1;
+    padding: 0.9rem;
+  }
+}

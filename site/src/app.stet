@@ -1,10 +1,25 @@
 import icons { Icon }
 import ./panel { Gossip, Heading, Tally, Toolbar }
 import ./picture/board { Board }
+import ./picture/layout { Shape }
 import ./picture/ornaments
 import ./session
 import ./street_map { StreetMap }
 import ./victory { Petals }
+
+// app.css stacks the page in one column at the same width.
+fn shape_for_window() -> Shape {
+  if Window.matches_media("(max-width: 56rem) and (orientation: portrait)") { :tall } else { :wide }
+}
+
+var shape = shape_for_window()
+
+task follow_window {
+  loop {
+    await Window.wait_for(["resize"])
+    @shape = shape_for_window()
+  }
+}
 
 view Page() {
   var shows_map = false
@@ -21,11 +36,11 @@ view Page() {
       </header>
       <Heading/>
       <Tally/>
-      <Gossip/>
+      <div class="news"><Gossip/></div>
     </div>
     <main>
       <div class="scene">
-        <Board key={session.location.slug()} shape={:wide}/>
+        <Board key={session.location.slug()} shape={@shape}/>
         if session.is_won { <Petals/> }
       </div>
       <Toolbar/>

@@ -67,3 +67,12 @@ test "with no spare, a bare fence asks for a hedge to be picked up first" {
   tab.click("Start over")
   expect tab.count(css(".hedge")) == 0 and figure(tab, "spare") == 1 and figure(tab, "moves") == 0
 }
+
+test "on a phone the street runs down the page, and nothing spills off the side" {
+  tab = open_tab("/#street-{each(1, 15)}")
+  tab.resize(360, 740)
+  expect tab.bounding_box(garden(2)).x == tab.bounding_box(garden(0)).x
+  expect not tab.overflows_horizontally(css("html"))
+  tab.resize(1280, 800)
+  expect tab.bounding_box(garden(2)).y == tab.bounding_box(garden(0)).y
+}

@@ -88,3 +88,41 @@
 
 .trade { background: #ffeab0; }
 .envy { background: #d9f3c2; }
+
+@media (max-width: 56rem) {
+  .heading { padding: 0 0.9rem; }
+  .heading h2 { margin-bottom: 0.2rem; font-size: 1.35rem; }
+  .heading p { line-height: 1.3; }
+  .tally { padding: 0.6rem 0.9rem; }
+
+  .tally div {
+    flex-direction: row;
+    align-items: baseline;
+    justify-content: center;
+    gap: 0.35rem;
+    padding: 0.25rem;
+  }
+
+  .tally dd { font-size: 1.1rem; }
+
+  .toolbar {
+    position: sticky;
+    bottom: 0;
+    order: 2;
+    min-height: 0;
+    padding: 0.5rem 0.9rem;
+  }
+}
+
+@media (max-width: 36rem) {
+  .toolbar { flex-wrap: wrap; }
+
+  .prompt {
+    flex: 1;
+    align-content: center;
+    min-height: 2.6em;
+  }
+
+  .buttons { width: 100%; }
+  .buttons > :global(*) { flex: 1 1 auto; padding-inline: 0.5rem; }
+}

@@ -43,3 +43,7 @@
 @keyframes fall {
   to { top: 100%; translate: 4rem 0; rotate: 600deg; }
 }
+
+@media (max-width: 56rem) {
+  .prize { height: 3.6rem; margin-top: -1.2rem; }
+}

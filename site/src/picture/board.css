@@ -17,3 +17,9 @@
 .layers { pointer-events: none; }
 .hedge { transition: translate 150ms, opacity 150ms; }
 .hedge.held { translate: 0 -7px; opacity: 0.6; }
+
+@media (max-width: 56rem) {
+  .board { height: auto; }
+  .board.wide { max-height: calc(100dvh - 3.5rem); }
+  .board.tall { max-height: max(52rem, 78dvh); }
+}

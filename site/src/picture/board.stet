@@ -17,7 +17,7 @@ pub view Board(shape: Shape) {
   live bounds = @layout.bounds()
 
   <svg
-    class="board"
+    class="board {shape.name}"
     viewBox="{@bounds.x} {@bounds.y} {@bounds.width} {@bounds.height}"
     role="group"
     aria-label="The street"

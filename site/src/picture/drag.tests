@@ -89,3 +89,17 @@ test "a press that began on another street drags nothing on this one" {
   tab.pointer_up()
   expect_nothing_happened(tab)
 }
+
+test "scrolling a phone to reach a far garden keeps the ornament in hand" {
+  tab = open_blank_tab()
+  tab.add_touch_screen()
+  tab.resize(360, 640)
+  tab.visit("/#street-15")
+  tab.tap(garden(0))
+  top = tab.bounding_box(garden(0)).y
+  tab.finger_down(garden(2), 30.0, 70.0)
+  tab.finger_move(garden(2), 30.0, -80.0)
+  tab.finger_up()
+  expect tab.bounding_box(garden(0)).y < top
+  expect tab.count(css(".piece.held[data-garden='0']")) == 1 and figure(tab, "moves") == 0
+}
