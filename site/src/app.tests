@@ -76,3 +76,12 @@ test "on a phone the street runs down the page, and nothing spills off the side"
   tab.resize(1280, 800)
   expect tab.bounding_box(garden(2)).y == tab.bounding_box(garden(0)).y
 }
+
+test "the ornament under the pointer, or else in hand, is picked out in every ranking" {
+  tab = open_tab("/")
+  tab.hover(garden(2))
+  for house in 0..4 { expect marked(tab, house, "traced") == [:duck] }
+  tab.click(garden(1))
+  tab.hover(garden(0))
+  for house in 0..4 { expect marked(tab, house, "traced") == [:gnome] }
+}

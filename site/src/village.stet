@@ -133,7 +133,7 @@ const plans: List<Plan> = [
   },
   Plan {
     name: "Jones's Way",
-    intro: "Nobody is keeping up with anybody. There are two hedges in the barrow, though you"
+    intro: "Nobody is keeping up with anybody. There are two spare hedges, though you"
       + " may not need both.",
     households: [
       (:gnome, [:fountain, :gnome, :globe, :duck, :flamingo, :cat]),
@@ -226,7 +226,7 @@ const plans: List<Plan> = [
   },
   Plan {
     name: "The Last Straw",
-    intro: "Three hedges, eight grudges and four moves. Peace here would be a small miracle.",
+    intro: "Three hedges, eight households and four moves. Peace here would be a small miracle.",
     households: [
       (:duck, [:fountain, :flamingo, :toadstool, :windmill, :gnome, :cat, :globe, :duck]),
       (:globe, [:fountain, :duck, :cat, :windmill, :globe, :toadstool, :flamingo, :gnome]),

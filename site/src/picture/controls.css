@@ -24,8 +24,9 @@
 }
 
 .spot.hinted .outline {
-  fill: rgb(255 240 170 / 0.75);
+  fill: rgb(255 255 255 / 0.3);
   stroke: #d97800;
+  stroke-width: 4;
   stroke-dasharray: 10 7;
   animation: march 700ms linear infinite;
 }

@@ -4,6 +4,7 @@ import ../fence { Fence }
 import ../hand { Spot }
 import ../session
 import ../words
+import ./attention
 import ./drag
 import ./layout { Layout }
 
@@ -92,6 +93,10 @@ view Button(layout: Layout, spot: Spot, children: view(), ...g) {
     on.pointerdown={drag.begin(spot, event)}
     // With this handler too, the pointer is followed even outside the picture.
     on.pointermove={}
+    on.pointerenter={attention.look_at(spot)}
+    on.pointerleave={attention.look_away(spot)}
+    on.focus={attention.look_at(spot)}
+    on.blur={attention.look_away(spot)}
     on.click={drag.click(spot)}
     on.keydown.enter={if not event.repeat { session.choose(spot) }}
     on.keydown.space.prevent={if not event.repeat { session.choose(spot) }}

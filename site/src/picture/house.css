@@ -30,12 +30,14 @@
   fill: transparent;
   stroke: transparent;
   stroke-width: 2;
-  transition: fill 400ms, stroke 400ms;
+  transition: fill 400ms, stroke 120ms;
 }
 
 .choice.owned rect { fill: #fff; stroke: var(--ink); }
 .choice.envied rect { fill: var(--envy); }
 .choice.scorned { opacity: 0.4; }
+.choice.traced { opacity: 1; }
+.choice.traced rect { stroke: var(--chosen); stroke-width: 3; }
 
 .place {
   fill: var(--ink);

@@ -2,13 +2,14 @@
 import ../cast { Resident }
 import ../outlook
 import ../street { Street }
-import ./layout { Area, Layout, Point }
+import ./attention
+import ./layout { Layout }
 import ./ornaments { Art }
 
 pub view House(street: Street, layout: Layout, house: Size, resident: Resident) {
   live wall = layout.wall(house)
 
-  <g class="house" id="house-{house}" class.green={street.is_green(house)} aria-hidden="true">
+  <g class="house" id="house-{house}" aria-hidden="true">
     <rect class="wall" x={@wall.x} y={@wall.y} width={@wall.width} height={@wall.height} rx="3"/>
     <g transform={@wall.corner().translation()} fill={resident.coat}>
       if layout.shape == :wide {
@@ -36,6 +37,7 @@ view Ranking(street: Street, layout: Layout, house: Size) {
     feeling = outlook.feeling(street, house, ornament)
     <g
       class="choice {feeling.name}"
+      class.traced={attention.traced == ornament}
       data-ornament={ornament.name}
       data-place={place}
       transform={layout.ranking_spot(house, place).translation()}
