@@ -31,3 +31,15 @@ dialog h2 {
   margin: 0;
   font: bold 1.6rem var(--font-heading);
 }
+
+dialog h3 {
+  margin: 1rem 0 0.5rem;
+  font: italic 1.1rem var(--font-heading);
+}
+
+@media (prefers-reduced-motion: reduce) {
+  * {
+    animation: none !important;
+    transition: none !important;
+  }
+}

@@ -1,4 +1,7 @@
 import icons { Icon }
+import widgets/tooltips
+import ./commands
+import ./help { Help }
 import ./panel { Gossip, Heading, Tally, Toolbar }
 import ./picture/board { Board }
 import ./picture/layout { Shape }
@@ -23,8 +26,9 @@ task follow_window {
 
 view Page() {
   var shows_map = false
+  var shows_help = false
 
-  <div class="page light" on.keydown.escape={session.put_down()}>
+  <div class="page light" on.keydown={commands.press(event)}>
     <title>"{session.puzzle.name} · Greener Over the Fence"</title>
     <ornaments.Definitions/>
     <div class="side">
@@ -32,6 +36,14 @@ view Page() {
         <h1>"Greener " <small>"over the fence"</small></h1>
         <nav>
           <button on.click={@shows_map = true}><Icon name={icons.signpost}/>"Streets"</button>
+          <button
+            class="icon"
+            aria-label="How to play"
+            data-tip="How to play"
+            on.click={@shows_help = true}
+          >
+            <Icon name={icons.circle_question_mark}/>
+          </button>
         </nav>
       </header>
       <Heading/>
@@ -46,5 +58,7 @@ view Page() {
       <Toolbar/>
     </main>
     if @shows_map { <StreetMap on.close={@shows_map = false}/> }
+    if @shows_help { <Help on.close={@shows_help = false}/> }
+    <tooltips.Tooltips/>
   </div>
 }

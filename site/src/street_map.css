@@ -3,11 +3,6 @@
   max-width: calc(100vw - 1.5rem);
 }
 
-h3 {
-  margin: 1rem 0 0.5rem;
-  font: italic 1.1rem var(--font-heading);
-}
-
 ol,
 ul {
   display: grid;

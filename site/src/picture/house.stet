@@ -1,6 +1,7 @@
 // A house, which has its household's ranking along its front.
 import ../cast { Resident }
-import ../outlook
+import ../ornament { Ornament }
+import ../outlook { Feeling }
 import ../street { Street }
 import ./attention
 import ./layout { Layout }
@@ -34,21 +35,25 @@ view Ranking(street: Street, layout: Layout, house: Size) {
   live size = layout.ranking_cell_size()
 
   for place, ornament in street.rankings[house] key place {
-    feeling = outlook.feeling(street, house, ornament)
-    <g
-      class="choice {feeling.name}"
+    <Choice
+      ornament={ornament}
+      feeling={outlook.feeling(street, house, ornament)}
+      size={@size}
+      caption={if layout.shape == :wide { ordinal(place + 1) } else { "" }}
       class.traced={attention.traced == ornament}
-      data-ornament={ornament.name}
       data-place={place}
       transform={layout.ranking_spot(house, place).translation()}
-    >
-      <rect x={-@size / 2.0} y={-@size / 2.0} width={@size} height={@size} rx={@size / 4.0}/>
-      <Art ornament={ornament} size={@size * 0.88}/>
-      if layout.shape == :wide {
-        <text class="place" y={@size / 2.0 + 13.0}>{ordinal(place + 1)}</text>
-      }
-    </g>
+    />
   }
+}
+
+// One ornament in a ranking.
+pub view Choice(ornament: Ornament, feeling: Feeling, size: F64, caption: Str = "", ...g) {
+  <g class="choice {feeling.name}" data-ornament={ornament.name} ...>
+    <rect x={-size / 2.0} y={-size / 2.0} width={size} height={size} rx={size / 4.0}/>
+    <Art ornament={ornament} size={size * 0.88}/>
+    <text class="place" y={size / 2.0 + 13.0}>{caption}</text>
+  </g>
 }
 
 table ordinal(number: Int) -> Text {

@@ -1,0 +1,27 @@
+// The keyboard's shortcuts.
+import widgets/shortcuts { Command }
+import ./session
+
+pub type Action = undo | start_over | hint | put_down
+
+pub const all: List<Command<Action>> = [
+  Command { id: :undo, label: "Undo", keys: "u" },
+  Command { id: :start_over, label: "Start over", keys: "r" },
+  Command { id: :hint, label: "Hint", keys: "h" },
+  Command { id: :put_down, label: "Put a piece down, or skip the trades", keys: "escape" },
+]
+
+var listener = shortcuts.Listener()
+
+pub fn press(event: KeyEvent) {
+  pressed = @listener.press(event, all) else return
+  match pressed {
+    :undo => session.undo()
+    :start_over => session.start_over()
+    :hint => session.ask_for_hint()
+    :put_down => {
+      session.put_down()
+      session.skip_trades()
+    }
+  }
+}
