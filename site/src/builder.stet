@@ -17,7 +17,8 @@ const first_names: List<Text> = [
 const last_names: List<Text> = ["Lane", "Close", "Row", "Terrace", "Walk", "Mews", "Rise", "Parade"]
 
 // Tries random streets until one makes a good puzzle, which takes a handful of tries.
-pub fn build(take rng: Rng, intro: Str) -> Puzzle {
+pub fn build(seeded: Rng, intro: Str) -> Puzzle {
+  var rng = copy seeded
   name = "{first_names[rng.below(first_names.size)]} {last_names[rng.below(last_names.size)]}"
   houses = rng.between(5, 7)
   loop {

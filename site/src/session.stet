@@ -26,9 +26,10 @@ pub var hint: Hint? = none
 
 pub live residents = cast.of_street(@puzzle.name, @puzzle.street.size())
 
-pub live shown = match (@stage, @game.turns.last()) {
-  (some(index), some(turn)) => turn.cascade.stages[index]
-  else => @game.street()
+pub live shown = if @stage is some(index) and @game.turns.last() is some(turn) {
+  turn.cascade.stages[index]
+} else {
+  @game.street()
 }
 
 pub live moves = @game.turns.size

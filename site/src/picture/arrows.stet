@@ -9,7 +9,7 @@ pub view Arrows(street: Street, layout: Layout) {
   live on_rings = street.rings().flat_map(ring => ring)
 
   for house, target in street.pointers() if target != house key (house, target) {
-    <g class="arrow" class.on-ring={@on_rings.has(house)} data-link="{house} {target}">
+    <g class="arrow" class.on-ring={@on_rings.has(Size(house))} data-link="{house} {target}">
       <Arrow from={layout.garden(house).center()} to={layout.garden(target).center()}/>
     </g>
   }

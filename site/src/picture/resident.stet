@@ -36,10 +36,10 @@ pub view Neighbor(resident: Resident, at: Point, pointing: F64?, is_cheering: Bo
   </g>
 }
 
-// A level arm would seem to point at its owner's own ornament, so it's raised a little.
+// An arm held level to the right would seem to point at its owner's own ornament, so it's raised.
 view Arm(side: F64, pointing: F64?, is_raised: Bool) {
   live resting = 90.0 - side * (if is_raised { 120.0 } else { 22.0 })
-  live degrees = pointing.map(it => it - side * 24.0) else @resting
+  live degrees = pointing.map(it => if it == 0.0 { -28.0 } else { it }) else @resting
 
   <g transform="translate({side * 13.0} 12)">
     <g class="arm" transform="rotate({@degrees})">
