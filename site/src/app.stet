@@ -1,3 +1,4 @@
+// The frame of the page.
 import icons { Icon }
 import widgets/tooltips
 import ./commands
@@ -7,6 +8,7 @@ import ./picture/board { Board }
 import ./picture/layout { Shape }
 import ./picture/ornaments
 import ./session
+import ./sound
 import ./street_map { StreetMap }
 import ./victory { Petals }
 
@@ -15,6 +17,9 @@ fn shape_for_window() -> Shape {
   if Window.matches_media("(max-width: 56rem) and (orientation: portrait)") { :tall } else { :wide }
 }
 
+type Dialog = map | help
+
+var open_dialog: Dialog? = none
 var shape = shape_for_window()
 
 task follow_window {
@@ -25,27 +30,11 @@ task follow_window {
 }
 
 view Page() {
-  var shows_map = false
-  var shows_help = false
-
   <div class="page light" on.keydown={commands.press(event)}>
     <title>"{session.puzzle.name} · Greener Over the Fence"</title>
     <ornaments.Definitions/>
     <div class="side">
-      <header>
-        <h1>"Greener " <small>"over the fence"</small></h1>
-        <nav>
-          <button on.click={@shows_map = true}><Icon name={icons.signpost}/>"Streets"</button>
-          <button
-            class="icon"
-            aria-label="How to play"
-            data-tip="How to play"
-            on.click={@shows_help = true}
-          >
-            <Icon name={icons.circle_question_mark}/>
-          </button>
-        </nav>
-      </header>
+      <Masthead/>
       <Heading/>
       <Tally/>
       <div class="news"><Gossip/></div>
@@ -57,8 +46,38 @@ view Page() {
       </div>
       <Toolbar/>
     </main>
-    if @shows_map { <StreetMap on.close={@shows_map = false}/> }
-    if @shows_help { <Help on.close={@shows_help = false}/> }
+    match @open_dialog {
+      some(:map) => <StreetMap on.close={@open_dialog = none}/>
+      some(:help) => <Help on.close={@open_dialog = none}/>
+      none => {}
+    }
     <tooltips.Tooltips/>
   </div>
+}
+
+view Masthead() {
+  live sound_label = if sound.is_on { "Turn sound off" } else { "Turn sound on" }
+
+  <header>
+    <h1>"Greener " <small>"over the fence"</small></h1>
+    <nav>
+      <button on.click={@open_dialog = :map}><Icon name={icons.signpost}/>"Streets"</button>
+      <button
+        class="icon"
+        aria-label="How to play"
+        data-tip="How to play"
+        on.click={@open_dialog = :help}
+      >
+        <Icon name={icons.circle_question_mark}/>
+      </button>
+      <button
+        class="icon"
+        aria-label={@sound_label}
+        data-tip={@sound_label}
+        on.click={sound.toggle()}
+      >
+        <Icon name={if sound.is_on { icons.volume_2 } else { icons.volume_x }}/>
+      </button>
+    </nav>
+  </header>
 }

@@ -85,3 +85,10 @@ test "the ornament under the pointer, or else in hand, is picked out in every ra
   tab.hover(garden(0))
   for house in 0..4 { expect marked(tab, house, "traced") == [:gnome] }
 }
+
+test "the sound stays off after a reload" {
+  tab = open_tab("/")
+  tab.click("Turn sound off")
+  tab.reload()
+  expect tab.is_visible("Turn sound on") and not tab.is_visible("Turn sound off")
+}

@@ -6,6 +6,7 @@ import ./game { Game }
 import ./hand { Spot }
 import ./hints { Hint }
 import ./progress
+import ./sound
 import ./street { Move }
 
 // Long enough for the ornaments to land, and for the next ring to be seen before it trades.
@@ -92,6 +93,7 @@ pub fn put_down() {
 fn play(move: Move) {
   if not @game.play(move) { return }
   @hint = none
+  sound.play(:move)
   if @game.is_won() { progress.record(@location, @moves) }
   show_trades(@game.turns[@moves - 1].cascade.stages.size - 1)
 }
@@ -102,9 +104,16 @@ action show_trades(rounds: Size) {
   for round in 0..rounds {
     @stage = round
     await sleep(stage_time)
+    sound.play(:trade(@shown.rings().flat_map(ring => ring).size))
   }
 
   @stage = none
+}
+
+task celebrate {
+  run while @is_won
+
+  sound.play(:win)
 }
 
 pub fn skip_trades() {
