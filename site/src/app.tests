@@ -92,3 +92,16 @@ test "the sound stays off after a reload" {
   tab.reload()
   expect tab.is_visible("Turn sound on") and not tab.is_visible("Turn sound off")
 }
+
+test "a screen reader hears what the picture says of a garden" {
+  tab = open_tab("/")
+  expect tab.attribute("Ms. Diaz's garden", "aria-description")
+    == "Has the flamingo. Green, and points at Miss Finch's gnome. Ranking, best first: fountain, gnome, flamingo, duck."
+}
+
+test "clicking about at random breaks nothing" {
+  set_time_limit(120s)
+  tab = open_tab("/#street-{each(4, 9, 15)}")
+  tab.click("Turn sound off")
+  tab.run_random_steps(60)
+}

@@ -40,6 +40,7 @@ fn make(tab: BrowserTab, move: Move) {
 test "the whole village can be won in par, one street after another" {
   set_time_limit(120s)
   tab = open_tab("/")
+  tab.click("Turn sound off")
   for number in 1..=village.size {
     for move in village.numbered(number).solution { make(tab, move) }
     expect figure(tab, "green") == 0 and figure(tab, "moves") == figure(tab, "par")

@@ -56,6 +56,7 @@ view Lawns(street: Street, layout: Layout) {
     <g transform={area.corner().translation()}>
       <rect
         class="lawn"
+        data-house={house}
         class.green={street.is_green(house)}
         width={area.width}
         height={area.height}
@@ -86,6 +87,7 @@ view Households(street: Street, layout: Layout) {
     degrees = layout.garden(house).center().degrees_to(layout.garden(target).center())
     <House street={street} layout={layout} house={house} resident={resident}/>
     <Neighbor
+      house={house}
       resident={resident}
       at={layout.resident_spot(house)}
       pointing={if target != house { degrees } else { none }}

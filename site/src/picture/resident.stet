@@ -3,11 +3,12 @@ import ../cast { Hairstyle, Resident }
 import ./layout { Point }
 
 // `pointing` is the direction of what they envy, in degrees, and is none if they're content.
-pub view Neighbor(resident: Resident, at: Point, pointing: F64?, is_cheering: Bool) {
+pub view Neighbor(house: Size, resident: Resident, at: Point, pointing: F64?, is_cheering: Bool) {
   live faces_left = pointing is some(degrees) and degrees.abs() > 90.0
 
   <g
     class="neighbor"
+    data-house={house}
     class.green={pointing is not none}
     class.cheering={is_cheering}
     transform={at.translation()}
