@@ -79,14 +79,13 @@ test "whatever is played, every stage of the picture keeps the rules" {
   tab = open_tab("/#street-{number}")
   tab.click("Turn sound off")
   rankings = List.filled_by(8, house => ranking(tab, house))
-  var rng = random.new(number), rounds = 0
-  for _ in 0..12 {
+  var rng = random.new(number), moves = 0, rounds = 0
+  while moves < 12 or rounds < 2 {
+    moves += 1
     make_a_random_move(tab, edit rng)
     rounds += watch_the_trades(tab, rankings)
     tab.press(if figure(tab, "green") == 0 { "r" } else { "escape" })
   }
-
-  expect rounds > 0
 }
 
 fn center(box: BoundingBox) -> (F64, F64) { (box.x + box.width / 2.0, box.y + box.height / 2.0) }
