@@ -1,5 +1,5 @@
 // A game: the player's moves, and the trades that each one sets off.
-import ./street { Move, Street, is_trade }
+import ./street { Move, Street, has_same_ornaments, is_trade }
 
 // A street at each stage of a run of trades, which goes on until no ring is left.
 pub type Cascade { pub readonly stages: List<Street> }
@@ -10,6 +10,9 @@ pub type Cascade { pub readonly stages: List<Street> }
 pub fn Cascade.new(take first: Street) -> Cascade {
   claim identical(result.stages[0], first)
 
+  // However long the trading goes on, no household ends up worse off, and no ornament goes missing.
+  claim nobody_loses(first, result.outcome()) and has_same_ornaments(first, result.outcome())
+
   // The neighbors can't go on trading forever.
   claim terminates
 
@@ -18,6 +21,8 @@ pub fn Cascade.new(take first: Street) -> Cascade {
   loop {
     invariant stages.size >= 1 and identical(stages[0], start)
     invariant every i in 1..stages.size { is_trade(stages[i - 1], stages[i]) }
+    invariant nobody_loses(start, stages[stages.size - 1])
+    invariant has_same_ornaments(start, stages[stages.size - 1])
     decreases discontent(stages[stages.size - 1], stages[stages.size - 1].size())
 
     next = stages[stages.size - 1].after_trade() else return Cascade { stages }
@@ -27,6 +32,12 @@ pub fn Cascade.new(take first: Street) -> Cascade {
 }
 
 pub fn Cascade.outcome(self) -> read Street { @stages[@stages.size - 1] }
+
+spec fn nobody_loses(before: Street, after: Street) -> Bool {
+  identical(after.rankings, before.rankings) and every house in 0..before.size() {
+    before.place(house, after.ornaments[house]) <= before.place(house, before.ornaments[house])
+  }
+}
 
 // How far from their favorites the first few households are, all told.
 spec fn discontent(street: Street, houses: Int) -> Int {

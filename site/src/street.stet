@@ -48,7 +48,17 @@ pub fn Street.place(self, house: Size, ornament: Ornament) -> Size {
 
 // A household sees into each garden that it shares a fence with, unless a hedge is in the way.
 pub fn Street.sees(self, house: Size, other: Size) -> Bool {
+  claim if result { house != other and (house - other).abs() <= 2 }
+  claim every hedge in @hedges {
+    if (hedge.low, hedge.high) == (min(house, other), max(house, other)) { not result }
+  }
+
   are_neighbors(house, other) and not @hedges.any(hedge => hedge.divides(house, other))
+}
+
+// Nobody can watch a neighbor without being seen.
+pub proof fn sight_is_mutual(street: Street, a: Size, b: Size) {
+  claim street.sees(a, b) == street.sees(b, a)
 }
 
 // Whether this household would rather have what's in the other garden than what's in its own.
