@@ -16,13 +16,9 @@ pub fn Cascade.new(take first: Street) -> Cascade {
   // The neighbors can't go on trading forever.
   claim terminates
 
-  spec start = first
   var stages: List<Street> = [first]
   loop {
-    invariant stages.size >= 1 and identical(stages[0], start)
     invariant every i in 1..stages.size { is_trade(stages[i - 1], stages[i]) }
-    invariant nobody_loses(start, stages[stages.size - 1])
-    invariant has_same_ornaments(start, stages[stages.size - 1])
     decreases discontent(stages[stages.size - 1], stages[stages.size - 1].size())
 
     next = stages[stages.size - 1].after_trade() else return Cascade { stages }

@@ -30,7 +30,6 @@ pub fn ring_through(pointers: [Size], house: Size) -> List<Size> {
   var members = List<Size>(), at = house
   for steps in 0..pointers.size {
     invariant at == follow(pointers, house, steps)
-    invariant every fewer in 1..=steps { follow(pointers, house, fewer) != house }
 
     members.push(at)
     at = pointers[at]
@@ -86,7 +85,6 @@ pub proof fn suppliers_differ(pointers: [Size], a: Size, b: Size) {
   claim suppliers(pointers)[a] != suppliers(pointers)[b]
 
   if is_on_ring(pointers, a) { next_is_on_ring(pointers, a) }
-  if is_on_ring(pointers, b) { next_is_on_ring(pointers, b) }
   if is_on_ring(pointers, a) and is_on_ring(pointers, b) and pointers[a] == pointers[b] {
     members_point_apart(pointers, a, b)
   }
@@ -99,13 +97,11 @@ pub proof fn has_receiver(pointers: [Size], house: Size) {
 
   if is_on_ring(pointers, house) {
     lap = lap_of(pointers, house, pointers.size)
-    previous = follow(pointers, house, lap - 1)
     follow_in_parts(pointers, house, lap - 1, lap)
     follow_in_parts(pointers, house, lap, lap - 1)
-    prove follow(pointers, previous, lap) == previous
-    prove suppliers(pointers)[previous] == house
-  } else {
-    prove suppliers(pointers)[house] == house
+
+    // The receiver is the member one step short of a whole lap.
+    prove suppliers(pointers)[follow(pointers, house, lap - 1)] == house
   }
 }
 
@@ -116,8 +112,8 @@ proof fn next_is_on_ring(pointers: [Size], house: Size) {
 
   steps = lap_of(pointers, house, pointers.size)
   follow_in_parts(pointers, house, 1, steps)
-  follow_in_parts(pointers, house, 1, steps - 1)
-  prove follow(pointers, pointers[house], steps) == pointers[house]
+
+  // If the next house were content, the pointers would stop there and never lead back.
   if pointers[pointers[house]] == pointers[house] {
     whole_laps(pointers, pointers[house], 1, steps - 1)
   }

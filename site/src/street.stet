@@ -82,7 +82,8 @@ pub fn Street.best_in_view(self, house: Size) -> Size {
   var best = house, best_place = @place(house, @ornaments[house])
   for other in max(house - 2, 0)..min(house + 3, @size()) {
     invariant best < @size() and best_place == @place(house, @ornaments[best])
-    invariant best_place <= @place(house, @ornaments[house])
+
+    // Nothing that has been seen so far beats `best`.
     invariant every seen in 0..other {
       if @sees(house, seen) { best_place <= @place(house, @ornaments[seen]) }
     }
