@@ -68,3 +68,10 @@ test "the gossip names who turned green, with the newest move first" {
     "Miss Finch turned green.",
   ]
 }
+
+test "trades that were skipped don't play again" {
+  tab = open_the_view()
+  tab.click("Skip")
+  wait(1800ms)
+  expect gardens(tab) == [:gnome, :duck, :flamingo, :fountain] and not tab.is_visible("Skip")
+}

@@ -110,3 +110,39 @@ test "ornaments, neighbors and arrowheads are drawn in the right gardens" {
     expect is_in_garden(tab, "[data-link='{from} {to}'] .head", to)
   }
 }
+
+test "a hedge is drawn between the two gardens that it divides" {
+  tab = open_tab("/#street-9")
+  tab.set_reduced_motion(true)
+  tab.click("Turn sound off")
+  for (low, high) in [(3, 5), (2, 3)] {
+    tab.click(reading.fence(low, high))
+    wait(10s)
+    hedge = tab.bounding_box(css(".hedge[data-fence='{low} {high}']"))
+    (x, y) = center(hedge)
+    (low_x, low_y) = center(tab.bounding_box(css(".lawn[data-house='{low}']")))
+    (high_x, high_y) = center(tab.bounding_box(css(".lawn[data-house='{high}']")))
+    expect (x - (low_x + high_x) / 2.0).abs() < 8.0 and (y - (low_y + high_y) / 2.0).abs() < 8.0
+  }
+}
+
+test "a ranking reads from left to right, or from top to bottom on a phone" {
+  tab = open_tab("/")
+  tab.set_reduced_motion(true)
+  expect tab.texts(css("#house-1 .place")) == ["1st", "2nd", "3rd", "4th"]
+  across = tab.bounding_boxes(css("#house-1 .choice rect"))
+  tab.resize(390, 800)
+  down = tab.bounding_boxes(css("#house-1 .choice rect"))
+  for i in 1..4 {
+    expect across[i - 1].x < across[i].x and down[i - 1].y < down[i].y
+  }
+}
+
+test "each ornament is drawn with its own picture" {
+  tab = open_tab("/#street-15")
+  for name in names_in_gardens(tab) {
+    for place in [".piece", "#house-0 .choice"] {
+      expect tab.attribute(css("{place}[data-ornament={name}] use"), "href") == "#art-{name}"
+    }
+  }
+}
