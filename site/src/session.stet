@@ -46,6 +46,7 @@ task follow_address {
     @location = wanted
     @puzzle = wanted.puzzle()
     start_over()
+    Window.scroll("html", 0, 0)
   }
 
   // With its street in the address, a reload stays on it even once it's won.

@@ -79,3 +79,13 @@ test "a friend who's sent a surprise street's address gets the same street" {
   expect tab.address().starts_with("/#lot-") and figure(tab, "green") >= 3
   expect open_tab(tab.address(), browser: "friend").screen() == tab.screen()
 }
+
+test "on a phone, the next street begins at the top of the page" {
+  tab = open_tab("/")
+  tab.resize(360, 500)
+  win_first_street(tab, 0)
+  tab.scroll_by(css("html"), 0.0, 200.0)
+  expect tab.bounding_box(css("h1")).y < 0.0
+  tab.click("Next street")
+  expect tab.bounding_box(css("h1")).y >= 0.0
+}
