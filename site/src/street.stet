@@ -48,10 +48,9 @@ pub fn Street.place(self, house: Size, ornament: Ornament) -> Size {
 
 // A household sees into each garden that it shares a fence with, unless a hedge is in the way.
 pub fn Street.sees(self, house: Size, other: Size) -> Bool {
-  claim if result { house != other and (house - other).abs() <= 2 }
-  claim every hedge in @hedges {
-    if (hedge.low, hedge.high) == (min(house, other), max(house, other)) { not result }
-  }
+  spec ends = (min(house, other), max(house, other))
+  claim result
+    == (1 <= ends.1 - ends.0 <= 2 and every hedge in @hedges { (hedge.low, hedge.high) != ends })
 
   are_neighbors(house, other) and not @hedges.any(hedge => hedge.divides(house, other))
 }
