@@ -8,7 +8,7 @@ import ./drag
 import ./fences { Hedge, Pickets }
 import ./house { House }
 import ./layout { Layout, Shape }
-import ./pieces { CarriedHedge, Pieces }
+import ./pieces { Carried, Pieces }
 import ./resident { Neighbor }
 import ./scenery { Scenery }
 
@@ -36,7 +36,7 @@ pub view Board(shape: Shape) {
       <Openings layout={@layout}/>
       <Households street={session.shown} layout={@layout}/>
       <Pieces street={session.shown} layout={@layout}/>
-      <CarriedHedge/>
+      <Carried street={session.shown}/>
     </g>
   </svg>
 }

@@ -20,6 +20,7 @@ test "dragging an ornament to another garden swaps them, whatever the window's s
   tab.resize(each(1000, 2000), 800)
   carry_gnome_to(tab, garden(3))
   expect tab.count(css(".piece.dragged")) == 1 and tab.count(css("#garden-3.under-drag")) == 1
+  expect tab.attribute(css(".carried use"), "href") == "#art-gnome"
   tab.pointer_up()
   expect gardens(tab) == [:flamingo, :fountain, :duck, :gnome]
   expect figure(tab, "moves") == 1 and tab.count(css(".held")) == 0

@@ -37,7 +37,7 @@
 .choice.envied rect { fill: var(--envy); }
 .choice.scorned { opacity: 0.4; }
 .choice.traced { opacity: 1; }
-.choice.traced rect { stroke: var(--chosen); stroke-width: 3; }
+.choice.traced:not(.owned) rect { stroke: var(--chosen); stroke-dasharray: 4 3; }
 
 .place {
   fill: var(--ink);

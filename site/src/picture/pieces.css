@@ -1,5 +1,5 @@
 .piece { transition: transform 600ms cubic-bezier(0.5, 0, 0.2, 1); }
-.piece.dragged { transition: none; }
+.piece.dragged { opacity: 0.4; }
 .shadow { fill: var(--shadow); }
 
 .hop {

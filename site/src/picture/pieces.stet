@@ -4,7 +4,7 @@ import ../session
 import ../street { Street }
 import ./drag
 import ./fences { Hedge }
-import ./layout { Layout, Line }
+import ./layout { Layout, Line, Point }
 import ./ornaments { Art }
 
 // Each ornament keeps its element, in a fixed order, so that it slides from one garden to the next.
@@ -12,12 +12,11 @@ pub view Pieces(street: Street, layout: Layout) {
   for ornament in Ornament.all {
     house = street.ornaments.find(ornament) else continue
     is_held = session.held == some(:garden(house))
-    dragged_to = if is_held { drag.position } else { none }
-    at = dragged_to else layout.ornament_spot(house)
+    at = layout.ornament_spot(house)
     <g
       class="piece"
       class.held={is_held}
-      class.dragged={dragged_to is not none}
+      class.dragged={is_held and drag.position is not none}
       data-ornament={ornament.name}
       data-garden={house}
       style.transform="translate({at.x}px, {at.y}px)"
@@ -29,8 +28,16 @@ pub view Pieces(street: Street, layout: Layout) {
   }
 }
 
-pub view CarriedHedge() {
-  if session.held is some(:fence(_)) and drag.position is some(at) {
-    <Hedge line={Line { from: at.plus(-40.0, -12.0), to: at.plus(40.0, -12.0) }}/>
-  }
+// A copy of the dragged piece follows the pointer, above everything else. The piece itself stays
+// where it is until the drop.
+pub view Carried(street: Street) {
+  at = drag.position else return
+
+  <g class="carried" transform={at.translation()}>
+    if session.held is some(:garden(house)) {
+      <Art ornament={street.ornaments[house]} size={90.0}/>
+    } else {
+      <Hedge line={Line { from: Point { x: -40.0 }, to: Point { x: 40.0 } }}/>
+    }
+  </g>
 }

@@ -17,7 +17,7 @@ pub view Scenery(layout: Layout) {
 }
 
 view Daisies() {
-  <pattern id="daisies" width="170" height="140" patternUnits="userSpaceOnUse">
+  <pattern id="daisies" y="25" width="170" height="140" patternUnits="userSpaceOnUse">
     <path class="tuft" d="M30 40l-3-7m3 7v-9m0 9l4-7M118 112l-3-7m3 7v-9m0 9l4-7"/>
     <path class="petals" d="M124 30h0m6 0h0m-6 6h0m6 0h0M52 96h0m6 0h0m-6 6h0m6 0h0"/>
     <path class="pollen" d="M127 33h0M55 99h0"/>
