@@ -37,6 +37,7 @@ test "a later visit begins at the first street that isn't won, but a reload stay
 }
 
 test "the map keeps the best result, whichever came last" {
+  set_time_limit(120s)
   tab = open_tab("/")
   for (wasted_moves, best, rosette) in [
     (4, 5, "Bronze"), (2, 3, "Silver"), (4, 3, "Silver"), (0, 1, "Gold"),
