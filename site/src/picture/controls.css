@@ -28,7 +28,7 @@
   stroke: #d97800;
   stroke-width: 4;
   stroke-dasharray: 10 7;
-  animation: march 700ms linear infinite;
+  animation: march 700ms linear 6;
 }
 
 .spot.under-drag .outline,
