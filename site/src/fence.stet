@@ -17,6 +17,8 @@ pub fn Fence.is_side_fence(self) -> Bool { @high - @low == 2 }
 
 // Every fence on a street that has this many houses.
 pub fn all_among(houses: Size) -> List<Fence> {
+  claim every fence: Fence { result.has(fence) == (fence.high < houses) }
+
   var fences = List<Fence>()
   for high in 1..houses {
     for low in max(high - 2, 0)..high { fences.push(Fence { low, high }) }

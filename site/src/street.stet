@@ -19,10 +19,36 @@ pub type Street {
   // Every garden holds exactly one ornament, and no ornament stands in two gardens.
   claim @ornaments.size == @rankings.size
   claim are_all_different(@ornaments)
+  // Every household ranks all of the street's ornaments, and has no room for anything else.
+  claim every ranking in @rankings { is_whole(ranking, @ornaments) }
+  // Each hedge stands on one of the street's fences, and no fence has two.
+  claim have_own_fences(@hedges, @ornaments.size)
+
+spec fn is_whole(ranking: [Ornament], ornaments: [Ornament]) -> Bool {
+  ranking.size == ornaments.size and every ornament in ornaments { ranking.has(ornament) }
+}
+
+spec fn have_own_fences(hedges: [Fence], houses: Size) -> Bool {
+  every later in 0..hedges.size {
+    hedges[later].high < houses and every earlier in 0..later { hedges[earlier] != hedges[later] }
+  }
+}
 
 // This is none unless the ornaments differ, everyone ranks each of them once, and each hedge has a
 // fence of its own.
 pub fn Street.of(households: [Household], take hedges: List<Fence>, spare_hedges: Size) -> Street? {
+  spec owned = households.map(it => it.has)
+  claim (result is not none)
+    == (are_all_different(owned)
+      and have_own_fences(old hedges, households.size)
+      and every household in households { is_whole(household.ranking, owned) })
+  claim if result is some(street) {
+    street.ornaments == owned
+      and street.hedges == old hedges
+      and street.spare_hedges == spare_hedges
+      and every house, household in households { street.rankings[house] == household.ranking }
+  }
+
   ornaments = households.map(it => it.has)
   rankings = households.map(it => copy it.ranking)
   if not are_all_different(ornaments) { return none }
@@ -64,7 +90,18 @@ pub proof fn sight_is_mutual(street: Street, a: Size, b: Size) {
 pub fn Street.prefers(self, house: Size, other: Size) -> Bool {
   require house < @size(), other < @size()
 
+  // Reading down its ranking, the household comes to the other's ornament before its own.
+  claim result == any at in 0..@rankings[house].size {
+    @rankings[house][at] == @ornaments[other] and not @rankings[house][..=at].has(@ornaments[house])
+  }
+
   @place(house, @ornaments[other]) < @place(house, @ornaments[house])
+}
+
+// No household is ever torn between two of the street's ornaments.
+pub proof fn has_no_ties(street: Street, house: Size, a: Size, b: Size) {
+  require house < street.size(), a < b < street.size()
+  claim street.place(house, street.ornaments[a]) != street.place(house, street.ornaments[b])
 }
 
 // The garden with the best thing that this household can see, which may be its own.
@@ -103,9 +140,20 @@ pub fn Street.is_green(self, house: Size) -> Bool {
   @best_in_view(house) != house
 }
 
-pub fn Street.houses(self) -> List<Size> { List.filled_by(@size(), house => house) }
+pub fn Street.houses(self) -> List<Size> {
+  claim result.size == @size() and every house in 0..@size() { result[house] == house }
 
-pub fn Street.green_count(self) -> Int { @houses().count(house => @is_green(house)) }
+  List.filled_by(@size(), house => house)
+}
+
+pub fn Street.green_count(self) -> Int {
+  claim result == range_list(0, @size()).count(house => 0 <= house < @size() and @is_green(house))
+
+  // The count never shows 0 on a street that still has envy, or more on one that's at peace.
+  claim (result == 0) == @is_at_peace()
+
+  @houses().count(house => @is_green(house))
+}
 
 pub fn Street.is_at_peace(self) -> Bool {
   claim result == every house in 0..@size() { not @is_green(house) }
@@ -190,10 +238,20 @@ fn passed_around(ornaments: [Ornament], pointers: [Size]) -> List<Ornament> {
 }
 
 pub fn Street.is_open(self, fence: Fence) -> Bool {
+  // A hedge can go just where two households see each other.
+  claim result == (fence.high < @size() and @sees(fence.low, fence.high))
+
   fence.high < @size() and not @hedges.has(fence)
 }
 
 pub fn Street.allows(self, move: Move) -> Bool {
+  claim result == match move {
+    :swap(a, b) => max(a, b) < @size() and @ornaments[a] != @ornaments[b]
+    :raise(on) => @spare_hedges >= 1 and on.high < @size() and @sees(on.low, on.high)
+    :shift(from, to) =>
+      not @sees(from.low, from.high) and to.high < @size() and @sees(to.low, to.high)
+  }
+
   match move {
     :swap(a, b) => a != b and a < @size() and b < @size()
     :raise(on) => @spare_hedges > 0 and @is_open(on)
@@ -201,21 +259,33 @@ pub fn Street.allows(self, move: Move) -> Bool {
   }
 }
 
+// The rule for the player's moves. A swap changes just its two gardens, and a hedge's move just its
+// hedge.
+pub spec fn is_move(before: Street, move: Move, after: Street) -> Bool {
+  before.allows(move)
+    and identical(after.rankings, before.rankings)
+    and after.hedges.size + after.spare_hedges == before.hedges.size + before.spare_hedges
+    and match move {
+      :swap(a, b) => after.hedges == before.hedges and every house in 0..before.size() {
+        after.ornaments[house]
+          == before.ornaments[if house == a { b } else if house == b { a } else { house }]
+      }
+      :raise(on) => after.ornaments == before.ornaments and after.hedges == before.hedges + [on]
+      :shift(from, to) => after.ornaments == before.ornaments
+        and after.hedges.size == before.hedges.size
+        and every i, hedge in before.hedges {
+          after.hedges[i] == if hedge == from { to } else { hedge }
+        }
+    }
+}
+
 // The street just after the player's move, before anyone trades.
 pub fn Street.after_move(self, move: Move) -> Street {
   require @allows(move)
-  claim identical(result.rankings, @rankings) and has_same_ornaments(self, result)
-  claim result.hedges.size + result.spare_hedges == @hedges.size + @spare_hedges
-  claim match move {
-    :swap(a, b) => result.hedges == @hedges and every house in 0..@size() {
-      result.ornaments[house]
-        == @ornaments[if house == a { b } else if house == b { a } else { house }]
-    }
-    :raise(on) => result.ornaments == @ornaments and result.hedges == @hedges + [on]
-    :shift(from, to) => result.ornaments == @ornaments and every i, hedge in @hedges {
-      result.hedges[i] == if hedge == from { to } else { hedge }
-    }
-  }
+  claim is_move(self, move, result) and has_same_ornaments(self, result)
+
+  // The player is never charged for a move that changes nothing.
+  claim result.ornaments != @ornaments or any hedge in result.hedges { not @hedges.has(hedge) }
 
   match move {
     :swap(a, b) => {
