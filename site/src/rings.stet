@@ -20,21 +20,55 @@ pub spec fn is_on_ring(pointers: [Size], house: Size) -> Bool {
     and any steps in 1..=pointers.size { follow(pointers, house, steps) == house }
 }
 
+// A closed ring of two or more houses. Each points at the next, and the last at the first.
+pub spec fn is_ring(pointers: [Size], ring: [Size]) -> Bool {
+  ring.size >= 2
+    and (every i in 0..ring.size { ring[i] < pointers.size })
+    and (every i in 1..ring.size { pointers[ring[i - 1]] == ring[i] })
+    and pointers[ring[ring.size - 1]] == ring[0]
+    and every later in 0..ring.size {
+      every earlier in 0..later { ring[earlier] != ring[later] }
+    }
+}
+
+// These are all the closed rings, and no house is listed twice.
+pub spec fn are_all_rings(pointers: [Size], rings: [List<Size>]) -> Bool {
+  (every ring in rings { is_ring(pointers, ring) })
+    and (every house in 0..pointers.size {
+      is_on_ring(pointers, house) == any ring in rings { ring.has(house) }
+    })
+    and every later in 0..rings.size {
+      every earlier in 0..later {
+        every house in rings[earlier] { not rings[later].has(house) }
+      }
+    }
+}
+
 // The ring that this house is on, beginning with the house itself. It's empty if there's none.
 pub fn ring_through(pointers: [Size], house: Size) -> List<Size> {
   require house < pointers.size
   proved require stay_on_street(pointers)
   claim result.is_empty() == not is_on_ring(pointers, house)
+  claim result.is_empty() or (is_ring(pointers, result) and result[0] == house)
 
   if pointers[house] == house { return [] }
   var members = List<Size>(), at = house
   for steps in 0..pointers.size {
-    invariant at == follow(pointers, house, steps)
+    invariant at == follow(pointers, house, steps) and members.size == steps
+    invariant every i in 0..steps { members[i] == follow(pointers, house, i) }
+    invariant every i in 1..=steps { follow(pointers, house, i) != house }
 
     members.push(at)
     at = pointers[at]
     if at == house {
       prove follow(pointers, house, steps + 1) == house
+      prove every later in 0..members.size {
+        every earlier in 0..later { members[earlier] != members[later] }
+      } by {
+        follow_in_parts(pointers, house, later, members.size - later)
+        follow_in_parts(pointers, house, earlier, members.size - later)
+      }
+
       return members
     }
   }
@@ -56,11 +90,51 @@ pub fn has_ring(pointers: [Size]) -> Bool {
 // Each ring once, beginning with its lowest house.
 pub fn all_in(pointers: [Size]) -> List<List<Size>> {
   proved require stay_on_street(pointers)
+  claim are_all_rings(pointers, result)
 
   var rings = List<List<Size>>()
   for house in 0..pointers.size {
+    // The rings so far are just those that have a house below this one.
+    invariant every ring in rings { is_ring(pointers, ring) and ring[0] < house }
+    invariant every ring in rings {
+      every member in ring { ring[0] <= member }
+    }
+
+    invariant every lower in 0..house {
+      if is_on_ring(pointers, lower) {
+        any ring in rings { ring.has(lower) }
+      }
+    }
+
+    invariant every later in 0..rings.size {
+      every earlier in 0..later {
+        every member in rings[earlier] { not rings[later].has(member) }
+      }
+    }
+
     ring = ring_through(pointers, house)
+    prove every other in rings {
+      every member in other {
+        if ring.has(member) { ring.has(other[0]) and other.has(house) }
+      }
+    } by {
+      if ring.has(member) {
+        rings_that_meet_are_one(pointers, ring, other, member)
+        rings_that_meet_are_one(pointers, other, ring, member)
+      }
+    }
+
+    prove every member in ring { is_on_ring(pointers, member) } by {
+      members_are_on_ring(pointers, ring, member)
+    }
+
     if ring.min() == house { rings.push(ring) }
+  }
+
+  prove every ring in rings {
+    every member in ring { is_on_ring(pointers, member) }
+  } by {
+    members_are_on_ring(pointers, ring, member)
   }
 
   rings
@@ -102,6 +176,49 @@ pub proof fn has_receiver(pointers: [Size], house: Size) {
 
     // The receiver is the member one step short of a whole lap.
     prove suppliers(pointers)[follow(pointers, house, lap - 1)] == house
+  }
+}
+
+// The two ways of saying "on a ring" agree.
+proof fn members_are_on_ring(pointers: [Size], ring: [Size], member: Size) {
+  require stay_on_street(pointers), is_ring(pointers, ring), ring.has(member)
+  claim is_on_ring(pointers, member)
+
+  at = ring.find(member) else return
+  pigeonhole_in_range(ring, house => house, 0, pointers.size)
+  follow_round(pointers, ring, at, ring.size)
+}
+
+proof fn rings_that_meet_are_one(pointers: [Size], ring: [Size], other: [Size], common: Size) {
+  require stay_on_street(pointers), is_ring(pointers, ring), is_ring(pointers, other)
+  require ring.has(common), other.has(common)
+  claim every house in other { ring.has(house) }
+
+  here = ring.find(common) else return
+  there = other.find(common) else return
+  prove every at in 0..other.size { ring.has(other[at]) } by {
+    steps = if at >= there { at - there } else { at - there + other.size }
+    follow_round(pointers, other, there, steps)
+    follow_stays_in(pointers, ring, common, steps)
+  }
+}
+
+proof fn follow_round(pointers: [Size], ring: [Size], at: Int, steps: Int) {
+  require is_ring(pointers, ring), 0 <= at < ring.size, 0 <= steps <= ring.size
+  claim follow(pointers, ring[at], steps)
+    == ring[if at + steps < ring.size { at + steps } else { at + steps - ring.size }]
+
+  if steps > 0 { follow_round(pointers, ring, at, steps - 1) }
+}
+
+proof fn follow_stays_in(pointers: [Size], ring: [Size], from: Size, steps: Int) {
+  require is_ring(pointers, ring), ring.has(from)
+  claim ring.has(follow(pointers, from, steps))
+
+  if steps > 0 {
+    follow_stays_in(pointers, ring, from, steps - 1)
+    at = ring.find(follow(pointers, from, steps - 1)) else return
+    follow_round(pointers, ring, at, 1)
   }
 }
 

@@ -105,7 +105,7 @@ action show_trades(rounds: Size) {
   for round in 0..rounds {
     @stage = round
     await sleep(stage_time)
-    sound.play(:trade(@shown.rings().flat_map(ring => ring).size))
+    sound.play(:trade(@shown.traders().size))
   }
 
   @stage = none

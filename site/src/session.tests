@@ -34,6 +34,34 @@ test "each ring is shown before it trades, and one trade leads to the next" {
   ]
 }
 
+test "two rings that close together are both shown, and trade in one round" {
+  tab = open_tab("/#street-4")
+  tab.click(fence(0, 2))
+  tab.click(fence(2, 3))
+  expect arrows(tab, ".on-ring") == [(0, 2), (1, 3), (2, 0), (3, 1)]
+  expect prompt(tab) == "2 rings have closed, and they all trade at once!"
+  expect remarks(tab) == ["You moved a hedge to stand between Mrs. Pym and Mr. Obi."]
+
+  wait(1800ms)
+  expect gardens(tab) == [:gnome, :duck, :flamingo, :fountain] and arrows(tab) == [(0, 1)]
+  expect prompt(tab) == "Pick an ornament to swap, or a hedge to move."
+  expect remarks(tab)[1..] == [
+    "A ring of 2: Rev. Quill got the gnome and Mrs. Pym got the flamingo.",
+    "A ring of 2: Ms. Abara got the duck and Mr. Obi got the fountain.",
+  ]
+}
+
+test "a long ring is named in the order that it points" {
+  tab = open_tab("/#street-2")
+  swap(tab, 0, 1)
+  expect arrows(tab, ".on-ring") == [(0, 2), (1, 0), (2, 3), (3, 1)]
+  expect prompt(tab) == "A ring has closed! Ms. Abara, Mr. Obi, Dr. Rao and Mrs. Pym trade."
+  wait(1800ms)
+  expect remarks(tab)[1..] == [
+    "A ring of 4: Ms. Abara got the fountain, Mr. Obi got the duck, Dr. Rao got the flamingo and Mrs. Pym got the gnome.",
+  ]
+}
+
 test "Skip, or a press on the street, jumps to the end of the trades and picks nothing up" {
   tab = open_the_view()
   tab.click(each("Skip", garden(1)))

@@ -173,7 +173,22 @@ pub fn Street.pointers(self) -> List<Size> {
   List.filled_by(@size(), house => @best_in_view(house))
 }
 
-pub fn Street.rings(self) -> List<List<Size>> { rings.all_in(@pointers()) }
+// The rings that the player is shown.
+pub fn Street.rings(self) -> List<List<Size>> {
+  claim rings.are_all_rings(@pointers(), result)
+  claim result.is_empty() == @is_settled()
+
+  rings.all_in(@pointers())
+}
+
+// Everyone who's about to trade.
+pub fn Street.traders(self) -> List<Size> {
+  claim every house: Size {
+    result.has(house) == (house < @size() and rings.is_on_ring(@pointers(), house))
+  }
+
+  @rings().flat_map(ring => ring)
+}
 
 pub spec fn Street.is_settled(self) -> Bool {
   every house in 0..@size() { not rings.is_on_ring(@pointers(), house) }
@@ -194,6 +209,12 @@ pub spec fn is_trade(before: Street, after: Street) -> Bool {
         has == had
       }
     }
+}
+
+// Nobody is shown on a ring and then left out, and nobody's ornament goes without warning.
+pub proof fn those_shown_are_those_who_trade(before: Street, after: Street, house: Size) {
+  require is_trade(before, after), house < before.size()
+  claim before.traders().has(house) == (after.ornaments[house] != before.ornaments[house])
 }
 
 // No ornament is lost, and none comes from nowhere.

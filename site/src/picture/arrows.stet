@@ -6,7 +6,7 @@ import ./layout { Layout, Point }
 const bow = 17.0
 
 pub view Arrows(street: Street, layout: Layout) {
-  live on_rings = street.rings().flat_map(ring => ring)
+  live on_rings = street.traders()
 
   for house, target in street.pointers() if target != house key (house, target) {
     <g class="arrow" class.on-ring={@on_rings.has(Size(house))} data-link="{house} {target}">
