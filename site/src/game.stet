@@ -1,11 +1,12 @@
 // A game: the player's moves, and the trades that each one sets off.
-import ./street { Move, Street, has_same_ornaments, is_trade }
+import ./street { Move, Street, has_same_ornaments, is_move, is_trade }
 
 // A street at each stage of a run of trades, which goes on until no ring is left.
 pub type Cascade { pub readonly stages: List<Street> }
   claim @stages.size >= 1
   claim every i in 1..@stages.size { is_trade(@stages[i - 1], @stages[i]) }
-  claim @stages[@stages.size - 1].is_settled()
+  claim every i, stage in @stages { stage.is_settled() == (i == @stages.size - 1) }
+  claim every stage in @stages { has_same_pieces(@stages[0], stage) }
 
 pub fn Cascade.new(take first: Street) -> Cascade {
   claim identical(result.stages[0], first)
@@ -19,6 +20,7 @@ pub fn Cascade.new(take first: Street) -> Cascade {
   var stages: List<Street> = [first]
   loop {
     invariant every i in 1..stages.size { is_trade(stages[i - 1], stages[i]) }
+    invariant every i in 0..stages.size - 1 { not stages[i].is_settled() }
     decreases discontent(stages[stages.size - 1], stages[stages.size - 1].size())
 
     next = stages[stages.size - 1].after_trade() else return Cascade { stages }
@@ -55,33 +57,65 @@ proof fn trade_lowers_discontent(before: Street, after: Street, houses: Int) {
 
 pub data Turn { move: Move, cascade: Cascade }
 
+// Whether this turn begins with its move being made on this street.
+pub spec fn Turn.follows(self, before: Street) -> Bool {
+  is_move(before, @move, @cascade.stages[0])
+}
+
 pub type Game { start: Cascade, pub readonly turns: List<Turn> }
+  // Each move is made on the street that the turn before it left, and none is made after a win.
+  claim every i, turn in @turns {
+    before = if i == 0 { @start.outcome() } else { @turns[i - 1].cascade.outcome() }
+    turn.follows(before) and not before.is_at_peace()
+  }
 
 // Any ring that the street begins with has traded before the first move.
-pub fn Game.new(take street: Street) -> Game { Game { start: Cascade(street), turns: [] } }
+pub fn Game.new(take street: Street) -> Game {
+  claim result.turns.is_empty() and identical(result.start.stages[0], old street)
+  claim if (old street).is_settled() { identical(result.street(), old street) }
+
+  Game { start: Cascade(street), turns: [] }
+}
 
 // The street that the player's next move is made on.
 pub fn Game.street(self) -> read Street {
   claim result.is_settled()
+  claim identical(result, @street_before(@turns.size))
+  claim if @turns.last() is some(turn) {
+    identical(result, turn.cascade.stages[turn.cascade.stages.size - 1])
+  }
 
   @street_before(@turns.size)
 }
 
 pub fn Game.street_before(self, turn: Size) -> read Street {
   require turn <= @turns.size
+  claim if turn < @turns.size { @turns[turn].follows(result) }
 
   if turn == 0 { @start.outcome() } else { @turns[turn - 1].cascade.outcome() }
 }
 
-pub fn Game.is_won(self) -> Bool { @street().is_at_peace() }
+pub fn Game.is_won(self) -> Bool {
+  // The game is won exactly when nobody can see anything that they prefer.
+  spec street = @street()
+  claim result == every house in 0..street.size() {
+    every other in 0..street.size() {
+      not (street.sees(house, other) and street.prefers(house, other))
+    }
+  }
+
+  @street().is_at_peace()
+}
 
 // Returns false if the move can't be made, or the game is over.
 pub fn Game.play(edit self, move: Move) -> Bool {
   claim result == (old @street().allows(move) and not old @is_won())
   claim if not result { identical(self, old self) }
+  claim identical(@start, old @start)
   claim if result {
     @turns.size == old @turns.size + 1
       and identical(@turns[..@turns.size - 1], old @turns[..])
+      and @turns[@turns.size - 1].move == move
       and identical(@turns[@turns.size - 1].cascade.stages[0], old @street().after_move(move))
   }
 
@@ -94,6 +128,53 @@ pub fn Game.play(edit self, move: Move) -> Bool {
 pub fn Game.undo(edit self) {
   claim identical(@start, old @start)
   claim identical(@turns[..], (old @turns)[..max(old @turns.size - 1, 0)])
+  claim identical(@street(), (old self).street_before(@turns.size))
 
   _ = @turns.pop()
+}
+
+// The same households with the same ornaments among them, and as many hedges.
+pub spec fn has_same_pieces(before: Street, after: Street) -> Bool {
+  identical(after.rankings, before.rankings)
+    and has_same_ornaments(before, after)
+    and after.hedges.size + after.spare_hedges == before.hedges.size + before.spare_hedges
+}
+
+// However long a game goes on, no ranking changes, and no ornament or hedge comes or goes.
+pub proof fn keeps_its_pieces(game: Game, turns: Size) {
+  require turns <= game.turns.size
+  claim has_same_pieces(game.street_before(0), game.street_before(turns))
+
+  if turns > 0 {
+    keeps_its_pieces(game, turns - 1)
+    turn_keeps_pieces(game.street_before(turns - 1), game.turns[turns - 1])
+    still_same_pieces(
+      game.street_before(0),
+      game.street_before(turns - 1),
+      game.street_before(turns),
+    )
+  }
+}
+
+pub proof fn turn_keeps_pieces(before: Street, turn: Turn) {
+  require turn.follows(before)
+  claim has_same_pieces(before, turn.cascade.outcome())
+
+  moved = turn.cascade.stages[0]
+  move_keeps_ornaments(before, turn.move, moved)
+  still_same_pieces(before, moved, turn.cascade.outcome())
+}
+
+proof fn move_keeps_ornaments(before: Street, move: Move, after: Street) {
+  require is_move(before, move, after)
+  claim has_same_ornaments(before, after)
+
+  if move is :swap(a, b) {
+    prove after.ornaments[a] == before.ornaments[b] and after.ornaments[b] == before.ornaments[a]
+  }
+}
+
+proof fn still_same_pieces(first: Street, second: Street, third: Street) {
+  require has_same_pieces(first, second), has_same_pieces(second, third)
+  claim has_same_pieces(first, third)
 }
