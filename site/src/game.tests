@@ -1,5 +1,7 @@
+import random
 import ./fence { Fence }
-import ./samples { four_houses, held_back_by_a_hedge }
+import ./model { Model }
+import ./samples { four_houses, held_back_by_a_hedge, shuffled }
 
 const open_the_view = Move.shift(Fence { low: 0, high: 2 }, Fence { low: 0, high: 1 })
 
@@ -33,4 +35,29 @@ test "a move that makes no sense is refused, and isn't counted" {
 
   expect game.play(:raise(open))
   expect not game.play(:raise(Fence { low: 1, high: 2 }))
+}
+
+test "every stage of a random game is as the plain model says" {
+  seed = each(0..72)
+  var rng = random.new(seed)
+  var game = Game(shuffled(seed, houses: 3 + seed % 6, hedges: seed % 4, spare_hedges: seed / 24))
+  var history: List<Model> = [Model.of(game.street())]
+  for _ in 0..30 {
+    var model = copy history[history.size - 1]
+    expect Model.of(game.street()) == model and game.is_won() == model.is_at_peace()
+    if history.size > 1 and (game.is_won() or rng.chance(0.2)) {
+      game.undo()
+      _ = history.pop()
+    } else if not game.is_won() {
+      move = rng.sample(model.moves(), 1)[0]
+      expect game.play(move)
+      model.make(move)
+      for stage in game.turns[history.size - 1].cascade.stages {
+        expect Model.of(stage) == model
+        expect stage.traders().sorted().map(it => Int(it)) == model.trade()
+      }
+
+      history.push(model)
+    }
+  }
 }

@@ -30,11 +30,12 @@ pub fn held_back_by_a_hedge() -> Street {
   Street.of(households, [Fence { low: 0, high: 2 }], 0) else panic("the sample isn't a street")
 }
 
-// A street whose rankings and ornaments are shuffled, with one hedge standing and one spare.
-pub fn shuffled(seed: Int, houses: Size) -> Street {
+// A street whose rankings, ornaments and hedges are shuffled.
+pub fn shuffled(seed: Int, houses: Size, hedges: Size = 1, spare_hedges: Size = 1) -> Street {
   var rng = random.new(seed)
   kinds = Ornament.all[..houses]
   households =
     rng.sample(kinds, houses).map(has => Household { has, ranking: rng.sample(kinds, houses) })
-  Street.of(households, rng.sample(fence.all_among(houses), 1), 1) else panic("this isn't a street")
+  Street.of(households, rng.sample(fence.all_among(houses), hedges), spare_hedges)
+    else panic("this isn't a street")
 }

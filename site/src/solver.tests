@@ -1,4 +1,5 @@
 import ./game { Game }
+import ./model { Model }
 import ./samples { four_houses, held_back_by_a_hedge, shuffled }
 
 // Every move that can be written for a street of this size, whether or not it's allowed.
@@ -40,6 +41,16 @@ test "the solver's moves win, and no fewer would" {
   expect moves.is_empty() or not can_win_within(edit game, moves.size - 1)
   for move in moves { expect game.play(move) }
   expect game.is_won()
+}
+
+test "the solver agrees with the plain model on the largest streets, with few hedges or many" {
+  set_time_limit(120s)
+  (hedges, spare_hedges) = each((0, 0), (0, 2), (1, 2), (3, 0), (6, 1))
+  start = copy Game(shuffled(seed: each(0..3), houses: each(7, 8), hedges, spare_hedges)).street()
+  match shortest(start, 3) {
+    some(moves) => expect Model.of(start).is_won_best_by(moves)
+    none => expect not Model.of(start).can_win_within(3)
+  }
 }
 
 test "the solver gives up at its limit" {

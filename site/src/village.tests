@@ -1,4 +1,5 @@
 import ./game { Game }
+import ./model { Model }
 import ./solver
 
 test "every street begins with envy, and with no ring waiting to trade" {
@@ -17,6 +18,12 @@ test "no street can be won under par" {
   set_time_limit(120s)
   puzzle = numbered(each(1..=size))
   expect solver.shortest(puzzle.street, puzzle.par() - 1) is none
+}
+
+test "trying every sequence of moves on the plain model gives the same par" {
+  set_time_limit(120s)
+  puzzle = numbered(each(1..=size))
+  expect Model.of(puzzle.street).is_won_best_by(puzzle.solution)
 }
 
 test "the introductions count the green households correctly" {
