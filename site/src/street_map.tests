@@ -1,4 +1,4 @@
-import test_tabs { BrowserTab, css, open_tab, role, wait }
+import test_tabs { BrowserTab, css, open_blank_tab, open_tab, role, wait }
 import ./reading { figure, garden, swap }
 
 with test_tabs
@@ -71,6 +71,30 @@ test "the street of the day is the same in another browser, and changes the next
   mine.click("Streets")
   mine.click(css("a[href^='#day-']"))
   expect mine.address() != theirs.address()
+}
+
+fn link_to_today(tab: BrowserTab) -> Text {
+  tab.click("Streets")
+  link = tab.attribute(css("a[href^='#day-']"), "href") else panic("the sign has no link")
+  tab.click("Close")
+  link
+}
+
+// A test's clock starts just after 09:00 UTC on March 1, 2027.
+test "the street of the day changes at the device's own midnight" {
+  (zone, until_midnight, today, tomorrow) = each(
+    ("UTC", 15h, "03-01", "03-02"),
+    ("Pacific/Honolulu", 1h, "02-28", "03-01"),
+    ("Asia/Kolkata", 9h + 30m, "03-01", "03-02"),
+    ("Pacific/Kiritimati", 1h, "03-01", "03-02"),
+  )
+  tab = open_blank_tab()
+  tab.set_time_zone(zone)
+  tab.visit("/")
+  wait(until_midnight - 2m)
+  expect link_to_today(tab) == "#day-2027-{today}"
+  wait(4m)
+  expect link_to_today(tab) == "#day-2027-{tomorrow}"
 }
 
 test "a friend who's sent a surprise street's address gets the same street" {
