@@ -174,7 +174,7 @@ proof fn move_keeps_ornaments(before: Street, move: Move, after: Street) {
   }
 }
 
-proof fn still_same_pieces(first: Street, second: Street, third: Street) {
+pub proof fn still_same_pieces(first: Street, second: Street, third: Street) {
   require has_same_pieces(first, second), has_same_pieces(second, third)
   claim has_same_pieces(first, third)
 }

@@ -83,7 +83,7 @@ proof fn alike_settle_alike(a: Cascade, b: Cascade, stage: Size) {
 }
 
 // A move has only one outcome, whichever way round a swap is made.
-pub proof fn alike_end_alike(a: Street, b: Street, a_turn: Turn, b_turn: Turn) {
+proof fn alike_end_alike(a: Street, b: Street, a_turn: Turn, b_turn: Turn) {
   require are_alike(a, b), a_turn.follows(a), b_turn.follows(b)
   require in_order(a_turn.move) == in_order(b_turn.move)
   claim are_alike(a_turn.cascade.outcome(), b_turn.cascade.outcome())
