@@ -30,6 +30,9 @@ pub fn parse(slug: Str) -> Address? {
   }
 }
 
+// A link opens the street that it was made for, so no two streets share a link or a saved result.
+pub proof fn slug_reads_back(address: Address) { claim parse(address.slug()) == address }
+
 pub fn Address.puzzle(self) -> Puzzle {
   match self {
     :village(number) => village.numbered(number)

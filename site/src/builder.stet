@@ -18,6 +18,11 @@ const last_names: List<Text> = ["Lane", "Close", "Row", "Terrace", "Walk", "Mews
 
 // Tries random streets until one makes a good puzzle, which takes a handful of tries.
 pub fn build(seeded: Rng, intro: Str) -> Puzzle {
+  // No ring is waiting to trade, the street can be won in par, and it can't be won in fewer.
+  claim result.street.is_settled() and 2 <= result.par() <= 3
+  claim solver.brings_peace(result.street, result.solution)
+  claim solver.takes_at_least(result.street, result.par())
+
   var rng = copy seeded
   name = "{first_names[rng.below(first_names.size)]} {last_names[rng.below(last_names.size)]}"
   houses = rng.between(5, 7)

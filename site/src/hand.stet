@@ -17,6 +17,15 @@ pub fn has_piece(street: Street, spot: Spot) -> Bool {
 
 // `held` is where the piece in the player's hand came from.
 pub fn respond(street: Street, held: Spot?, spot: Spot) -> Response {
+  // A move is made only of the places that were picked.
+  claim match result {
+    :play(:swap(a, b)) => held == some(:garden(a)) and spot == :garden(b)
+    :play(:raise(on)) => held is none and spot == :fence(on)
+    :play(:shift(from, to)) => held == some(:fence(from)) and spot == :fence(to)
+    :pick_up => has_piece(street, spot)
+    else => true
+  }
+
   if held == spot { return :put_down }
   match (held, spot) {
     (some(:garden(a)), :garden(b)) => :play(:swap(a, b))
@@ -24,5 +33,17 @@ pub fn respond(street: Street, held: Spot?, spot: Spot) -> Response {
     (some(:fence(from)), :fence(to)) => :play(:shift(from, to))
     (none, :fence(on)) => if street.spare_hedges > 0 { :play(:raise(on)) } else { :no_hedge }
     else => :put_down
+  }
+}
+
+// Whatever move the rules allow, the player can make it by picking its places.
+pub proof fn every_move_can_be_picked(street: Street, move: Move) {
+  require street.allows(move)
+  claim match move {
+    :swap(a, b) => respond(street, none, :garden(a)) == :pick_up
+      and respond(street, some(:garden(a)), :garden(b)) == :play(move)
+    :raise(on) => respond(street, none, :fence(on)) == :play(move)
+    :shift(from, to) => respond(street, none, :fence(from)) == :pick_up
+      and respond(street, some(:fence(from)), :fence(to)) == :play(move)
   }
 }

@@ -12,6 +12,20 @@ pub const reach = 3
 pub type Hint = suggestion(move: Move, remaining: Int) | too_far
 
 pub fn for_game(puzzle: Puzzle, game: Game) -> Hint {
+  // The player is never told to undo when peace is within reach.
+  claim if result is :too_far and not game.is_won() {
+    solver.takes_at_least(game.street(), reach + 1)
+  }
+
+  // A hint that doesn't come from the puzzle's solution is the start of a shortest way to win.
+  claim if result is :suggestion(move, remaining) and rest_of_solution(puzzle, game) is none {
+    solver.takes_at_least(game.street(), remaining) and any moves: List<Move> {
+      moves.size == remaining
+        and moves.first() == move
+        and solver.brings_peace(game.street(), moves)
+    }
+  }
+
   moves =
     rest_of_solution(puzzle, game) else solver.shortest(game.street(), reach) else return :too_far
   first = moves.first() else return :too_far

@@ -30,6 +30,24 @@ test "after any first move, hints win in as many moves as they promise" {
   }
 }
 
+// These hints aren't searched for, so the solver's proof doesn't cover them.
+test "from each step of a street's own solution, the hint is its next move" {
+  puzzle = village.numbered(each(1..=village.size))
+  var game = Game(puzzle.street)
+  for done, move in puzzle.solution {
+    expect for_game(puzzle, game) == :suggestion(move, puzzle.par() - done)
+    expect game.play(move)
+  }
+}
+
+test "a detour that comes back to the start gets the first hint again, even beyond the search" {
+  puzzle = village.numbered(15)
+  var game = Game(puzzle.street)
+  expect game.play(:swap(0, 7)) and for_game(puzzle, game) != :suggestion(:swap(2, 5), 4)
+  expect game.play(:swap(0, 7)) and game.street() == puzzle.street
+  expect for_game(puzzle, game) == :suggestion(:swap(2, 5), 4)
+}
+
 test "a hint marks its spots until the next move" with test_tabs {
   tab = open_tab("/#street-1")
   tab.click("Hint")

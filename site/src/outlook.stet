@@ -14,6 +14,9 @@ pub fn feeling(street: Street, house: Size, ornament: Ornament) -> Feeling {
       and street.prefers(house, other)
   }
 
+  claim (result == :scorned)
+    == (street.place(house, ornament) > street.place(house, street.ornaments[house]))
+
   own = street.ornaments[house]
   if ornament == own { return :owned }
   if street.place(house, ornament) >= street.place(house, own) { return :scorned }

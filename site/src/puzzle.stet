@@ -16,6 +16,9 @@ pub table Rosette | label: Str {
 pub const silver_margin = 2
 
 pub fn rosette_for(moves: Int, par: Int) -> Rosette {
+  claim (result == :gold) == (moves <= par)
+  claim (result == :silver) == (moves == par + 1 or moves == par + 2)
+
   if moves <= par { :gold } else if moves <= par + silver_margin { :silver } else { :bronze }
 }
 

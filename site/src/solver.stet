@@ -27,6 +27,19 @@ pub spec fn brings_peace(start: Street, moves: [Move]) -> Bool {
   any end: Street { lead_to(start, moves, end) and end.is_at_peace() }
 }
 
+// The game agrees: a player who makes these moves has won.
+pub proof fn playing_them_wins(game: Game, moves: [Move]) {
+  require brings_peace(game.street_before(0), moves), game.turns.map(turn => turn.move) == moves
+  claim game.is_won()
+
+  prove every end: Street {
+    if lead_to(game.street_before(0), moves, end) { end.is_at_peace() == game.is_won() }
+  } by {
+    games_follow_alike(game, moves, end)
+    alike_point_alike(end, game.street())
+  }
+}
+
 // No game that begins on this street can be won in fewer moves than this.
 pub spec fn takes_at_least(start: Street, moves: Int) -> Bool {
   every game: Game {

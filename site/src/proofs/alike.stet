@@ -91,3 +91,25 @@ proof fn alike_end_alike(a: Street, b: Street, a_turn: Turn, b_turn: Turn) {
   alike_move_alike(a, b, a_turn, b_turn)
   alike_settle_alike(a_turn.cascade, b_turn.cascade, 0)
 }
+
+proof fn games_follow_alike(game: Game, moves: [Move], end: Street) {
+  require moves.size <= game.turns.size, every i, move in moves { game.turns[i].move == move }
+  require lead_to(game.street_before(0), moves, end)
+  claim are_alike(end, game.street_before(moves.size))
+
+  if moves.size > 0 {
+    last = moves.size - 1
+    prove every before: Street {
+      every turn: Turn {
+        if lead_to(game.street_before(0), moves[..last], before)
+            and turn.move == moves[last]
+            and turn.follows(before) {
+          are_alike(turn.cascade.outcome(), game.street_before(moves.size))
+        }
+      }
+    } by {
+      games_follow_alike(game, moves[..last], before)
+      alike_end_alike(before, game.street_before(last), turn, game.turns[last])
+    }
+  }
+}
