@@ -2,6 +2,7 @@
 import json { Json }
 import storage
 import ./address { Address }
+import ./puzzle { believable, best_after }
 import ./village
 
 // The fewest moves that each street has been won in, by its address.
@@ -10,19 +11,21 @@ Results is Json
 
 live results = storage.slot("results", Results {})
 
-pub fn best(address: Address) -> Int? { @results.value.fewest_moves.get(address.slug()) }
+pub fn best(address: Address, par: Int) -> Int? {
+  believable(@results.value.fewest_moves.get(address.slug()), par)
+}
 
-pub fn record(address: Address, moves: Int) {
+pub fn record(address: Address, moves: Int, par: Int) {
   // The map never shows a surprise again, so its result would only take up room.
   if address is :surprise(_) { return }
   slug = address.slug()
-  @results.change(it => it.fewest_moves[slug] = min(moves, it.fewest_moves.get(slug) else moves))
+  @results.change(it => it.fewest_moves[slug] = best_after(it.fewest_moves.get(slug), moves, par))
 }
 
 // Where a visit begins, unless its address names a street.
 pub fn first_unwon() -> Address {
   for number in 1..=village.size {
-    if best(:village(number)) is none { return :village(number) }
+    if best(:village(number), village.numbered(number).par()) is none { return :village(number) }
   }
 
   :village(1)

@@ -95,7 +95,7 @@ fn play(move: Move) {
   if not @game.play(move) { return }
   @hint = none
   sound.play(:move)
-  if @game.is_won() { progress.record(@location, @moves) }
+  if @game.is_won() { progress.record(@location, @moves, @puzzle.par()) }
   show_trades(@game.turns[@moves - 1].cascade.stages.size - 1)
 }
 

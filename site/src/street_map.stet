@@ -49,7 +49,7 @@ pub view StreetMap(on.close) {
 
 view Sign(address: Address, on.choose, children: view()) {
   live street = address.puzzle()
-  live best = progress.best(address)
+  live best = progress.best(address, @street.par())
 
   <a
     class="sign"

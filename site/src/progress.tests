@@ -1,0 +1,108 @@
+import test_tabs { BrowserTab, css, open_blank_tab, open_tab, role }
+import ./reading { fence, figure, swap }
+
+with test_tabs
+
+fn open_with(key: Str, saved: Str, address: Str = "/") -> BrowserTab {
+  tab = open_blank_tab()
+  tab.store(:local, key, saved)
+  tab.visit(address)
+  tab
+}
+
+// What the map says under the names of the first five streets, after their sizes.
+fn signs(tab: BrowserTab) -> List<Text> {
+  tab.click("Streets")
+  lines = tab.texts(css(".sign small"))[..5].map(it => Text(it.cut_text("houses · ").1 else it))
+  expect tab.count(css(".sign .rosette")) == lines.count(it => it.contains("best"))
+  tab.click("Close")
+  lines
+}
+
+test "results that an earlier version saved are still read, and a win keeps the rest" {
+  tab = open_with("results", `{"fewest_moves":{"street-2":4,"street-5":2,"street-99":1}}`)
+  swap(tab, 0, 3)
+  expect signs(tab) == ["par 1 · best 1", "par 1 · best 4", "par 1", "par 1", "par 2 · best 2"]
+  expect tab.stored(:local, "results")
+    == `{"fewest_moves":{"street-2":4,"street-5":2,"street-99":1,"street-1":1}}`
+}
+
+test "results that can't be read are set aside, and the next win is saved" {
+  damaged = each(
+    `{"fewest_moves":{"street-1":1`,
+    `[1, 2]`,
+    `{"fewest_moves":{"street-1":"one"}}`,
+    `{"fewest_moves":{"street-1":1e99}}`,
+  )
+  tab = open_with("results", damaged)
+  expect tab.address() == "/#street-1"
+  swap(tab, 0, 3)
+  tab.reload()
+  expect signs(tab) == ["par 1 · best 1", "par 1", "par 1", "par 1", "par 2"]
+  expect tab.stored(:local, "results.unread") == damaged
+}
+
+test "a result under par can't be real, so it earns nothing and a real win replaces it" {
+  tab = open_with(
+    "results",
+    `{"fewest_moves":{"street-1":0,"street-2":-3,"street-4":2,"street-5":1}}`,
+  )
+  expect tab.address() == "/#street-1"
+  expect signs(tab) == ["par 1", "par 1", "par 1", "par 1 · best 2", "par 2"]
+  for (a, b) in [(1, 3), (1, 3), (0, 3)] { swap(tab, a, b) }
+  tab.reload()
+  expect signs(tab) == ["par 1 · best 3", "par 1", "par 1", "par 1 · best 2", "par 2"]
+}
+
+test "a sound setting that can't be read leaves the sound on, and can be changed" {
+  tab = open_with("sound", "loud")
+  tab.click("Turn sound off")
+  tab.reload()
+  expect tab.is_visible("Turn sound on")
+}
+
+test "with storage full, a win still counts, the player is told, and nothing saved is lost" {
+  saved = `{"fewest_moves":{"street-2":4}}`
+  tab = open_with("results", saved)
+  tab.set_storage_full(true)
+  swap(tab, 0, 3)
+  expect figure(tab, "green") == 0 and tab.is_visible("Next street")
+  expect tab.has_text(role(:alert), "Your changes couldn't be saved on this device.")
+  expect signs(tab) == ["par 1 · best 1", "par 1 · best 4", "par 1", "par 1", "par 2"]
+  expect tab.stored(:local, "results") == saved
+
+  // Once there's room, the next win saves both.
+  tab.set_storage_full(false)
+  tab.click("Streets")
+  tab.click(css("a[href='#street-3']"))
+  tab.click(fence(1, 2))
+  tab.reload()
+  expect signs(tab) == ["par 1 · best 1", "par 1 · best 4", "par 1 · best 1", "par 1", "par 2"]
+}
+
+test "a worse win doesn't replace a better one that another tab saved unheard" {
+  tab = open_tab("/")
+  tab.store(:local, "results", `{"fewest_moves":{"street-1":1}}`, is_heard: false)
+  for (a, b) in [(1, 3), (1, 3), (0, 3)] { swap(tab, a, b) }
+  expect tab.stored(:local, "results") == `{"fewest_moves":{"street-1":1}}`
+}
+
+test "a win on a street of the day is saved under its date, and one on a surprise isn't" {
+  tab = open_tab("/#lot-42")
+  tab.click("Turn sound off")
+  for (a, b) in [(1, 4), (0, 4)] {
+    swap(tab, a, b)
+    tab.press("escape")
+  }
+
+  expect figure(tab, "green") == 0 and tab.stored(:local, "results") is none
+  tab.visit("/#day-2027-01-09")
+  for (a, b) in [(2, 3), (0, 5)] {
+    swap(tab, a, b)
+    tab.press("escape")
+  }
+
+  expect tab.stored(:local, "results") is none
+  tab.click(fence(1, 2))
+  expect tab.stored(:local, "results") == `{"fewest_moves":{"day-2027-01-09":3}}`
+}
