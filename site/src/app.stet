@@ -7,10 +7,14 @@ import ./panel { Gossip, Heading, Tally, Toolbar }
 import ./picture/board { Board }
 import ./picture/layout { Shape }
 import ./picture/ornaments
+import ./progress
 import ./session
 import ./sound
 import ./street_map { StreetMap }
 import ./victory { Petals }
+
+// Nothing goes around `progress.record`, which takes only a game that's won.
+claim never uses Storage.set except [progress.record, sound.toggle]
 
 // app.css stacks the page in one column at the same width.
 fn shape_for_window() -> Shape {

@@ -2,6 +2,7 @@
 import json { Json }
 import storage
 import ./address { Address }
+import ./game { Game }
 import ./puzzle { believable, best_after }
 import ./village
 
@@ -15,10 +16,12 @@ pub fn best(address: Address, par: Int) -> Int? {
   believable(@results.value.fewest_moves.get(address.slug()), par)
 }
 
-pub fn record(address: Address, moves: Int, par: Int) {
+pub fn record(address: Address, game: Game, par: Int) {
+  proved require game.is_won()
+
   // The map never shows a surprise again, so its result would only take up room.
   if address is :surprise(_) { return }
-  slug = address.slug()
+  (slug, moves) = (address.slug(), game.turns.size)
   @results.change(it => it.fewest_moves[slug] = best_after(it.fewest_moves.get(slug), moves, par))
 }
 

@@ -5,6 +5,9 @@ with test_tabs
 
 fn open_with(key: Str, saved: Str, address: Str = "/") -> BrowserTab {
   tab = open_blank_tab()
+
+  // A chime would move the test to Chromium, which is slower.
+  tab.store(:local, "sound", "false")
   tab.store(:local, key, saved)
   tab.visit(address)
   tab

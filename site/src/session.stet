@@ -36,6 +36,16 @@ pub live shown = if @stage is some(index) and @game.turns.last() is some(turn) {
 pub live moves = @game.turns.size
 pub live is_won = @stage is none and @game.is_won()
 
+// What's in hand, hinted at or being shown always belongs to the game that's being played.
+tested claim @game.street_before(0) == @puzzle.street
+
+tested claim if @stage is some(index) {
+  @game.turns.last() is some(turn) and index < turn.cascade.stages.size - 1
+}
+
+tested claim if @held is some(spot) { @stage is none and hand.has_piece(@game.street(), spot) }
+tested claim if @hint is some(:suggestion(move, _)) { @game.street().allows(move) }
+
 fn requested() -> Address { address.parse(router.fragment()) else progress.first_unwon() }
 
 task follow_address {
@@ -95,7 +105,7 @@ fn play(move: Move) {
   if not @game.play(move) { return }
   @hint = none
   sound.play(:move)
-  if @game.is_won() { progress.record(@location, @moves, @puzzle.par()) }
+  if @game.is_won() { progress.record(@location, @game, @puzzle.par()) }
   show_trades(@game.turns[@moves - 1].cascade.stages.size - 1)
 }
 
