@@ -67,6 +67,13 @@ test "a hint can be to move a hedge" with test_tabs {
   expect tab.count(css("#fence-0-2.hinted, #fence-0-1.hinted")) == 2
 }
 
+test "a hint can be to raise a hedge" with test_tabs {
+  tab = open_tab("/#street-3")
+  tab.click("Hint")
+  expect prompt(tab) == "Peace is 1 move away. Raise a hedge between Mrs. Pym and Mr. Obi."
+  expect tab.count(css(".hinted")) == 1 and tab.count(css("#fence-1-2.hinted")) == 1
+}
+
 test "far from peace, the hint is to undo" with test_tabs {
   tab = open_tab("/#street-15")
   tab.click(fence(6, 7))

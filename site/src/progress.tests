@@ -57,6 +57,13 @@ test "a result under par can't be real, so it earns nothing and a real win repla
   expect signs(tab) == ["par 1 · best 3", "par 1", "par 1", "par 1 · best 2", "par 2"]
 }
 
+test "a visit begins at the first gap in the results, or at the start if there's none" {
+  (gap, first) = each((15, 15), (7, 7), (0, 1))
+  won = List.filled_by(15, i => i + 1).filter(it => it != gap).map(it => "\"street-{it}\":4")
+  tab = open_with("results", `{"fewest_moves":{` + won.join(",") + "}}")
+  expect tab.address() == "/#street-{first}"
+}
+
 test "a sound setting that can't be read leaves the sound on, and can be changed" {
   tab = open_with("sound", "loud")
   tab.click("Turn sound off")

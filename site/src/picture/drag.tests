@@ -1,5 +1,5 @@
 import test_tabs { BrowserTab, css, open_blank_tab, open_tab }
-import ../reading { fence, figure, garden, gardens }
+import ../reading { fence, figure, garden, gardens, swap }
 
 with test_tabs
 
@@ -50,6 +50,25 @@ test "a drag replaces whatever a click had picked up" {
   carry_gnome_to(tab, garden(3))
   tab.pointer_up()
   expect gardens(tab) == [:flamingo, :fountain, :duck, :gnome]
+}
+
+test "a press that wobbles is still a click" {
+  tab = open_tab("/")
+  tab.point_at(garden(1), 30.0, 30.0)
+  tab.pointer_down()
+  tab.point_at(garden(1), 33.0, 33.0)
+  tab.pointer_up()
+  expect tab.count(css(".piece.held[data-garden='1']")) == 1
+}
+
+test "nothing can be dragged while a ring waits to trade" {
+  tab = open_tab("/#street-5")
+  swap(tab, 0, 1)
+  expect tab.is_visible("Skip")
+  carry_gnome_to(tab, garden(3))
+  expect tab.count(css(".dragged")) == 0
+  tab.pointer_up()
+  expect figure(tab, "moves") == 1
 }
 
 test "a hedge is dragged to another fence" {
