@@ -156,6 +156,7 @@ pub proof fn keeps_its_pieces(game: Game, turns: Size) {
   }
 }
 
+// The same, for one turn.
 pub proof fn turn_keeps_pieces(before: Street, turn: Turn) {
   require turn.follows(before)
   claim has_same_pieces(before, turn.cascade.outcome())
@@ -174,7 +175,7 @@ proof fn move_keeps_ornaments(before: Street, move: Move, after: Street) {
   }
 }
 
-pub proof fn still_same_pieces(first: Street, second: Street, third: Street) {
+proof fn still_same_pieces(first: Street, second: Street, third: Street) {
   require has_same_pieces(first, second), has_same_pieces(second, third)
   claim has_same_pieces(first, third)
 }

@@ -62,6 +62,8 @@ pub fn ring_through(pointers: [Size], house: Size) -> List<Size> {
     at = pointers[at]
     if at == house {
       prove follow(pointers, house, steps + 1) == house
+
+      // If a house came up twice, skipping the part between would have led back here sooner.
       prove every later in 0..members.size {
         every earlier in 0..later { members[earlier] != members[later] }
       } by {
@@ -96,9 +98,6 @@ pub fn all_in(pointers: [Size]) -> List<List<Size>> {
   for house in 0..pointers.size {
     // The rings so far are just those that have a house below this one.
     invariant every ring in rings { is_ring(pointers, ring) and ring[0] < house }
-    invariant every ring in rings {
-      every member in ring { ring[0] <= member }
-    }
 
     invariant every lower in 0..house {
       if is_on_ring(pointers, lower) {
@@ -113,6 +112,8 @@ pub fn all_in(pointers: [Size]) -> List<List<Size>> {
     }
 
     ring = ring_through(pointers, house)
+
+    // If this ring meets one that's already listed, they're the same, and it isn't listed again.
     prove every other in rings {
       every member in other {
         if ring.has(member) { ring.has(other[0]) and other.has(house) }
@@ -129,12 +130,6 @@ pub fn all_in(pointers: [Size]) -> List<List<Size>> {
     }
 
     if ring.min() == house { rings.push(ring) }
-  }
-
-  prove every ring in rings {
-    every member in ring { is_on_ring(pointers, member) }
-  } by {
-    members_are_on_ring(pointers, ring, member)
   }
 
   rings
@@ -215,11 +210,7 @@ proof fn follow_stays_in(pointers: [Size], ring: [Size], from: Size, steps: Int)
   require is_ring(pointers, ring), ring.has(from)
   claim ring.has(follow(pointers, from, steps))
 
-  if steps > 0 {
-    follow_stays_in(pointers, ring, from, steps - 1)
-    at = ring.find(follow(pointers, from, steps - 1)) else return
-    follow_round(pointers, ring, at, 1)
-  }
+  if steps > 0 { follow_stays_in(pointers, ring, from, steps - 1) }
 }
 
 // Whoever a ring's member points at is on the ring too, so nobody gives without getting.

@@ -58,10 +58,7 @@ pub fn shortest(start: Street, limit: Size) -> List<Move>? {
   // The search goes a move deeper at a time, and always has a route that's on course for par.
   spec par = distance(start, limit)
   proof no_game_is_shorter(start, limit)
-  if start.is_at_peace() {
-    prove lead_to(start, [], start)
-    return List<Move>()
-  }
+  if start.is_at_peace() { return List<Move>() }
 
   first = fingerprint(start)
   proof fingerprint_fixes_distance(start, limit, first, start)
@@ -127,10 +124,6 @@ fn swaps_among(houses: Size) -> List<Move> {
 
   var moves = List<Move>()
   for b in 1..houses {
-    invariant every move: Move {
-      moves.has(move) == (move is :swap(low, high) and low < high < b)
-    }
-
     for a in 0..b {
       invariant every move: Move {
         moves.has(move)

@@ -11,12 +11,6 @@ spec fn are_alike(a: Street, b: Street) -> Bool {
 proof fn alike_see_alike(a: Street, b: Street, house: Size, other: Size) {
   require are_alike(a, b)
   claim a.sees(house, other) == b.sees(house, other)
-
-  if 1 <= max(house, other) - min(house, other) <= 2 {
-    between = Fence { low: min(house, other), high: max(house, other) }
-    prove a.sees(house, other) == not a.hedges.has(between)
-    prove b.sees(house, other) == not b.hedges.has(between)
-  }
 }
 
 proof fn alike_choose_alike(a: Street, b: Street, house: Size) {
@@ -25,7 +19,8 @@ proof fn alike_choose_alike(a: Street, b: Street, house: Size) {
 
   (mine, theirs) = (a.best_in_view(house), b.best_in_view(house))
   alike_see_alike(a, b, house, mine)
-  alike_see_alike(a, b, house, theirs)
+
+  // With a tie, the two could choose differently and both be right.
   if mine != theirs {
     street.has_no_ties(a, house, min(mine, theirs), max(mine, theirs))
   }
@@ -41,32 +36,11 @@ proof fn alike_point_alike(a: Street, b: Street) {
   }
 }
 
-proof fn alike_move_alike(a: Street, b: Street, a_turn: Turn, b_turn: Turn) {
-  require are_alike(a, b), a_turn.follows(a), b_turn.follows(b)
-  require in_order(a_turn.move) == in_order(b_turn.move)
-  claim are_alike(a_turn.cascade.stages[0], b_turn.cascade.stages[0])
-
-  if a_turn.move is :shift(from, to) {
-    shift_changes_one_hedge(a, from, to, a_turn.cascade.stages[0])
-    shift_changes_one_hedge(b, from, to, b_turn.cascade.stages[0])
-  }
-}
-
-proof fn shift_changes_one_hedge(before: Street, from: Fence, to: Fence, after: Street) {
-  require is_move(before, :shift(from, to), after)
-  claim every fence: Fence {
-    after.hedges.has(fence) == (fence == to or (fence != from and before.hedges.has(fence)))
-  }
-}
-
 proof fn alike_trade_alike(a: Street, b: Street, a_next: Street, b_next: Street) {
   require are_alike(a, b), is_trade(a, a_next), is_trade(b, b_next)
   claim are_alike(a_next, b_next)
 
   alike_point_alike(a, b)
-  prove every house in 0..a.size() { a_next.ornaments[house] == b_next.ornaments[house] } by {
-    alike_choose_alike(a, b, house)
-  }
 }
 
 proof fn alike_settle_alike(a: Cascade, b: Cascade, stage: Size) {
@@ -88,7 +62,6 @@ proof fn alike_end_alike(a: Street, b: Street, a_turn: Turn, b_turn: Turn) {
   require in_order(a_turn.move) == in_order(b_turn.move)
   claim are_alike(a_turn.cascade.outcome(), b_turn.cascade.outcome())
 
-  alike_move_alike(a, b, a_turn, b_turn)
   alike_settle_alike(a_turn.cascade, b_turn.cascade, 0)
 }
 

@@ -33,7 +33,8 @@ spec fn distance(street: Street, limit: Int) -> Int {
   distance(street, limit - 1)
 }
 
-// The route has this many moves, hasn't reached peace, and is no short cut to it.
+// The route has this many moves and hasn't reached peace, and each move has brought it at most one
+// nearer.
 spec fn is_route(start: Street, limit: Int, route: Route, depth: Int) -> Bool {
   route.moves.size == depth
     and lead_to(start, route.moves, route.street)
@@ -126,8 +127,6 @@ proof fn fingerprint_fixes_distance(
     alike_win_alike(twin, street, limit)
   }
 
-  prove is_won_within(start, fingerprint, limit) == can_win_within(street, limit)
-
   if limit >= 0 {
     fingerprint_fixes_distance(start, limit - 1, fingerprint, street)
   }
@@ -136,8 +135,6 @@ proof fn fingerprint_fixes_distance(
 proof fn one_turn_back(before: Street, turn: Turn, moves: Int) {
   require turn.follows(before), can_win_within(turn.cascade.outcome(), moves)
   claim can_win_within(before, moves + 1)
-
-  prove are_alike(before, before)
 }
 
 proof fn wins_from_each_turn(game: Game, turn: Size) {
@@ -155,7 +152,6 @@ proof fn no_game_is_shorter(start: Street, limit: Size) {
   claim takes_at_least(start, distance(start, limit))
   claim (distance(start, limit) == 0) == start.is_at_peace()
 
-  distance_is_least(start, limit, 0)
   prove every game: Game {
     if identical(game.street_before(0), start) and game.is_won() {
       game.turns.size >= distance(start, limit)
@@ -179,22 +175,18 @@ proof fn take_turn(start: Street, limit: Size, route: Route, turn: Turn) {
     if is_on_course(route.street, turn.move, left) { distance(outcome, limit) <= left }
   }
 
-  prove identical((route.moves + [turn.move])[..route.moves.size], route.moves[..])
   game.turn_keeps_pieces(route.street, turn)
-  game.still_same_pieces(start, route.street, outcome)
   distance_is_least(outcome, limit, 0)
   away = distance(outcome, limit)
   if away < limit {
     distance_is_least(outcome, limit, away)
     one_turn_back(route.street, turn, away)
-    distance_is_least(route.street, limit, away + 1)
   }
 
   prove every left in 0..limit {
     if is_on_course(route.street, turn.move, left) { distance(outcome, limit) <= left }
   } by {
     stays_on_course(route.street, turn, left)
-    distance_is_least(outcome, limit, left)
   }
 }
 
