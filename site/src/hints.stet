@@ -34,6 +34,8 @@ pub fn for_game(puzzle: Puzzle, game: Game) -> Hint {
 
 // If the street is as it is somewhere along the puzzle's own solution, no search is needed.
 fn rest_of_solution(puzzle: Puzzle, game: Game) -> List<Move>? {
+  claim if result is some(moves) { moves.size >= 1 }
+
   var replay = Game(puzzle.street)
   for done, move in puzzle.solution {
     if solver.fingerprint(replay.street()) == solver.fingerprint(game.street()) {

@@ -59,6 +59,24 @@ test "a hint marks its spots until the next move" with test_tabs {
   expect tab.count(css(".hinted")) == 0
 }
 
+test "a hint goes when its street does, by Undo, Start over or a link" with test_tabs {
+  tab = open_tab("/#street-5")
+  tab.click("Turn sound off")
+  tab.click(fence(0, 1))
+  tab.click("Hint")
+  expect prompt(tab).starts_with("Peace is") and tab.count(css(".hinted")) > 0
+  match each("Undo", "Start over", "a link") {
+    "a link" => {
+      tab.click("Streets")
+      tab.click(css("a[href='#street-3']"))
+    }
+    button => tab.click(button)
+  }
+
+  expect prompt(tab) == "Pick an ornament to swap, or a fence to raise a hedge on."
+  expect tab.count(css(".hinted")) == 0
+}
+
 test "a hint can be to move a hedge" with test_tabs {
   tab = open_tab("/#street-4")
   tab.click("Hint")
