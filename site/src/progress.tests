@@ -90,6 +90,18 @@ test "with storage full, a win still counts, the player is told, and nothing sav
   expect signs(tab) == ["par 1 · best 1", "par 1 · best 4", "par 1 · best 1", "par 1", "par 2"]
 }
 
+test "a tab that once found storage full saves again, though another tab has saved since" {
+  (tab, other) = (open_with("results", "\{}"), open_tab("/#street-3"))
+  tab.set_storage_full(true)
+  swap(tab, 0, 3)
+  tab.set_storage_full(false)
+  other.click(fence(1, 2))
+  tab.click("Next street")
+  swap(tab, 0, 1)
+  tab.reload()
+  expect signs(tab) == ["par 1 · best 1", "par 1 · best 1", "par 1 · best 1", "par 1", "par 2"]
+}
+
 test "a worse win doesn't replace a better one that another tab saved unheard" {
   tab = open_tab("/")
   tab.store(:local, "results", `{"fewest_moves":{"street-1":1}}`, is_heard: false)
