@@ -102,6 +102,79 @@ test "a tab that once found storage full saves again, though another tab has sav
   expect signs(tab) == ["par 1 · best 1", "par 1 · best 1", "par 1 · best 1", "par 1", "par 2"]
 }
 
+type Player = first | second
+type Deed = win_first_street(in_par: Bool) | win_third_street(in_par: Bool) | reload
+data Step { player: Player, deed: Deed, is_full: Bool }
+type Steps = List<Step> where it.size <= 8
+
+fn begin(tab: BrowserTab, slug: Str) {
+  tab.click("Streets")
+  tab.click(css("a[href='#{slug}']"))
+  tab.press("r")
+}
+
+// Returns the street that was won, if any.
+fn carry_out(tab: BrowserTab, deed: Deed) -> Text? {
+  match deed {
+    :win_first_street(in_par) => {
+      begin(tab, "street-1")
+      if not in_par {
+        for _ in 0..2 { swap(tab, 1, 3) }
+      }
+
+      swap(tab, 0, 3)
+      "street-1"
+    }
+    :win_third_street(in_par) => {
+      begin(tab, "street-3")
+      if not in_par {
+        for _ in 0..2 { tab.click(fence(0, 1)) }
+      }
+
+      tab.click(fence(1, 2))
+      "street-3"
+    }
+    :reload => {
+      tab.reload()
+      none
+    }
+  }
+}
+
+type Win = (Text, Int)
+
+fn fewest(wins: [Win], slug: Str) -> Int? { wins.filter(it => it.0 == slug).map(it => it.1).min() }
+
+test "in any order of wins, reloads and full storage, two tabs lose no win that had room" (
+  steps: Steps,
+) {
+  set_time_limit(120s)
+  tabs = [open_with("results", "\{}"), open_tab("/")]
+  var saved = List<Win>(), waiting = [List<Win>(), List<Win>()]
+  for step in steps {
+    player = Int(step.player)
+    for tab in tabs { tab.set_storage_full(step.is_full) }
+    if carry_out(tabs[player], step.deed) is some(slug) {
+      waiting[player].push((slug, figure(tabs[player], "moves")))
+      if not step.is_full { saved.append(replace(edit waiting[player], [])) }
+    } else {
+      waiting[player].clear()
+    }
+
+    stored = json.decode<Results>(tabs[0].stored(:local, "results") else "").fewest_moves
+    for slug in ["street-1", "street-3"] { expect stored.get(slug) == fewest(saved, slug) }
+  }
+
+  // Each tab's map has what's saved, and its own wins that are still waiting for room.
+  for player, tab in tabs {
+    shown = signs(tab)
+    for (line, slug) in [(0, "street-1"), (2, "street-3")] {
+      best = fewest(saved + waiting[player], slug).map(moves => " · best {moves}")
+      expect shown[line] == "par 1{best else ""}"
+    }
+  }
+}
+
 test "a worse win doesn't replace a better one that another tab saved unheard" {
   tab = open_tab("/")
   tab.store(:local, "results", `{"fewest_moves":{"street-1":1}}`, is_heard: false)
