@@ -10,10 +10,28 @@ import ./village
 data Results { fewest_moves: Map<Text, Int> = Map() }
 Results is Json
 
-live results = storage.slot("results", Results {})
+// A slot whose save has failed stops hearing other tabs, and its `change` may then fail for good.
+// So one slot only reads, and always has what's stored, and another only writes.
+live reader = storage.slot("results", Results {})
+live writer = storage.slot("results", Results {})
+
+data Score { slug: Text, moves: Int, par: Int }
+
+// The wins of this visit. Storage may have had no room for some, so every save includes them all.
+var scores: List<Score> = []
+
+fn results() -> Results {
+  var known = copy @reader.value
+  for score in @scores {
+    earlier = known.fewest_moves.get(score.slug)
+    known.fewest_moves[score.slug] = best_after(earlier, score.moves, score.par)
+  }
+
+  known
+}
 
 pub fn best(address: Address, par: Int) -> Int? {
-  believable(@results.value.fewest_moves.get(address.slug()), par)
+  believable(results().fewest_moves.get(address.slug()), par)
 }
 
 pub fn record(address: Address, game: Game, par: Int) {
@@ -21,8 +39,11 @@ pub fn record(address: Address, game: Game, par: Int) {
 
   // The map never shows a surprise again, so its result would only take up room.
   if address is :surprise(_) { return }
-  (slug, moves) = (address.slug(), game.turns.size)
-  @results.change(it => it.fewest_moves[slug] = best_after(it.fewest_moves.get(slug), moves, par))
+  @scores.push(Score { slug: address.slug(), moves: game.turns.size, par })
+
+  // A tab that was frozen hasn't heard what the others saved.
+  @reader.read_again()
+  @writer.set(results())
 }
 
 // Where a visit begins, unless its address names a street.

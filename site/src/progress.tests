@@ -102,6 +102,15 @@ test "a tab that once found storage full saves again, though another tab has sav
   expect signs(tab) == ["par 1 · best 1", "par 1 · best 1", "par 1 · best 1", "par 1", "par 2"]
 }
 
+test "a tab with a win that's waiting for room still hears what another tab saves" {
+  (tab, other) = (open_with("results", "\{}"), open_tab("/#street-3"))
+  tab.set_storage_full(true)
+  swap(tab, 0, 3)
+  tab.set_storage_full(false)
+  other.click(fence(1, 2))
+  expect signs(tab) == ["par 1 · best 1", "par 1", "par 1 · best 1", "par 1", "par 2"]
+}
+
 type Player = first | second
 type Deed = win_first_street(in_par: Bool) | win_third_street(in_par: Bool) | reload
 data Step { player: Player, deed: Deed, is_full: Bool }
