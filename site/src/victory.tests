@@ -24,6 +24,17 @@ test "the win isn't announced until the last ring has traded" {
   expect tab.is_focused("Next street")
 }
 
+test "the Enter that skips the last trades doesn't also press Surprise me" {
+  tab = open_tab("/#lot-42")
+  tab.click("Turn sound off")
+  make(tab, :swap(1, 4))
+  tab.press_in(garden(0), "enter")
+  tab.press_in(garden(4), "enter")
+  tab.press("enter")
+  expect tab.address() == "/#lot-42"
+  expect verdict(tab) == "Peace in 2 moves! Gold. It can't be done in fewer."
+}
+
 fn make(tab: BrowserTab, move: Move) {
   match move {
     :swap(a, b) => swap(tab, a, b)
