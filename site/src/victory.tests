@@ -1,4 +1,5 @@
 import test_tabs { BrowserTab, css, open_tab, wait }
+import ./address
 import ./reading { fence, figure, garden, swap }
 import ./street { Move }
 import ./village
@@ -35,17 +36,53 @@ test "the Enter that skips the last trades doesn't also press Surprise me" {
   expect verdict(tab) == "Peace in 2 moves! Gold. It can't be done in fewer."
 }
 
-fn make(tab: BrowserTab, move: Move) {
+fn places_of(move: Move) -> List<Text> {
   match move {
-    :swap(a, b) => swap(tab, a, b)
-    :raise(on) => tab.click(fence(on.low, on.high))
-    :shift(from, to) => {
-      tab.click(fence(from.low, from.high))
-      tab.click(fence(to.low, to.high))
-    }
+    :swap(a, b) => [garden(a), garden(b)]
+    :raise(on) => [fence(on.low, on.high)]
+    :shift(from, to) => [fence(from.low, from.high), fence(to.low, to.high)]
+  }
+}
+
+fn make(tab: BrowserTab, move: Move) {
+  for place in places_of(move) { tab.click(place) }
+  wait(20s)
+}
+
+// Street 1 and lot 40 are won at once, and the others after trades. A lot ends in a button, and
+// these two streets in a link.
+test "however a key brings on the win, it takes a new press to leave the street" {
+  set_time_limit(120s)
+  (slug, skip_at) = each(
+    ("street-1", ""),
+    ("lot-40", ""),
+    ("street-2", ""),
+    ("lot-42", ""),
+    ("lot-42", garden(2)),
+    ("lot-42", "Skip"),
+  )
+  (key, repeats) = (each("enter", "space"), each(0, 3))
+  tab = open_tab("/#{slug}")
+  tab.click("Turn sound off")
+  moves = (address.parse(slug) else panic("that's a street")).puzzle().solution
+  for move in moves[..moves.size - 1] { make(tab, move) }
+
+  var places = places_of(moves[moves.size - 1])
+  if skip_at != "" { places.push(skip_at) }
+  for place in places[..places.size - 1] { tab.click(place) }
+  tab.focus(places[places.size - 1])
+  tab.key_down(key)
+  for _ in 0..repeats {
+    wait(10s)
+    tab.key_repeat(key)
   }
 
+  tab.key_up(key)
   wait(20s)
+  expect tab.address() == "/#{slug}" and verdict(tab).contains("Gold.")
+
+  tab.press(if slug.starts_with("lot") { key } else { "enter" })
+  expect tab.address() != "/#{slug}" and figure(tab, "moves") == 0
 }
 
 test "the whole village can be won in par, one street after another" {
