@@ -21,13 +21,23 @@ pub view Verdict() {
   </div>
 }
 
+// This takes the focus as it appears, so the key that won may still be down, and mustn't press it.
 pub view NextStreet() {
+  fn ignore_repeat(event: KeyEvent) {
+    if event.repeat and (event.key == "Enter" or event.key == " ") { event.prevent_default() }
+  }
+
   if session.location.next() is some(next) {
-    <a class="button primary" href="#{next.slug()}" autofocus>
+    <a class="button primary" href="#{next.slug()}" autofocus on.keydown={ignore_repeat(event)}>
       "Next street"<Icon name={icons.arrow_right}/>
     </a>
   } else {
-    <button class="primary" autofocus on.click={session.open_a_surprise()}>
+    <button
+      class="primary"
+      autofocus
+      on.keydown={ignore_repeat(event)}
+      on.click={session.open_a_surprise()}
+    >
       <Icon name={icons.dices}/>"Surprise me"
     </button>
   }

@@ -98,7 +98,8 @@ view Button(layout: Layout, spot: Spot, children: view(), ...g) {
     on.focus={attention.look_at(spot)}
     on.blur={attention.look_away(spot)}
     on.click={drag.click(spot)}
-    on.keydown.enter={if not event.repeat { session.choose(spot) }}
+    // A win moves the focus, and the browser would press whatever had it next.
+    on.keydown.enter.prevent={if not event.repeat { session.choose(spot) }}
     on.keydown.space.prevent={if not event.repeat { session.choose(spot) }}
     ...
   >
