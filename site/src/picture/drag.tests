@@ -80,6 +80,15 @@ test "a hedge is dragged to another fence" {
   expect tab.count(css(".hedge[data-fence='1 3']")) == 1 and figure(tab, "moves") == 1
 }
 
+test "a press on a bare fence that's let go off the street raises no hedge" {
+  tab = open_tab("/#street-9")
+  tab.hover(fence(2, 3))
+  tab.pointer_down()
+  tab.hover(css("h1"))
+  tab.pointer_up()
+  expect tab.count(css(".hedge")) == 0 and figure(tab, "moves") == 0
+}
+
 test "a finger drags an ornament, and a touch that's interrupted puts it back" {
   tab = open_blank_tab()
   tab.add_touch_screen()
