@@ -1,4 +1,4 @@
-import test_tabs { BrowserTab, css, open_blank_tab, open_tab }
+import test_tabs { BrowserTab, css, open_blank_tab, open_tab, wait }
 import ../reading { fence, figure, garden, gardens, swap }
 
 with test_tabs
@@ -87,6 +87,68 @@ test "a press on a bare fence that's let go off the street raises no hedge" {
   tab.hover(css("h1"))
   tab.pointer_up()
   expect tab.count(css(".hedge")) == 0 and figure(tab, "moves") == 0
+}
+
+type Place = lawn | hedge | bare_fence | outside
+
+// Street 12 has a hedge between houses 0 and 1, and one to spare.
+test "a press that's let go somewhere else moves the piece that was under it, or does nothing" {
+  set_time_limit(120s)
+  tab = open_tab("/#street-12")
+  tab.click("Turn sound off")
+  in_hand = each(none, some(garden(6)), some(fence(0, 1)))
+  for from in [Place.lawn, :hedge, :bare_fence] {
+    // Fences take no presses while an ornament is in hand.
+    if in_hand == garden(6) and from != :lawn { continue }
+    for to in [Place.lawn, :bare_fence, :outside] {
+      tab.press("r")
+      if in_hand is some(piece) { tab.click(piece) }
+      tab.hover(match from {
+        :lawn => garden(2)
+        :hedge => fence(0, 1)
+        else => fence(2, 3)
+      })
+
+      tab.pointer_down()
+      tab.hover(match to {
+        :lawn => garden(5)
+        :bare_fence => fence(3, 5)
+        else => css("h1")
+      })
+
+      is_over_a_garden = tab.count(css("[id^=garden].under-drag")) == 1
+      tab.pointer_up()
+
+      deeds = tab.texts(css(".gossip li > p:first-child"))
+      match (from, to) {
+        (:lawn, :lawn | :bare_fence) =>
+          expect is_over_a_garden and deeds.size == 1 and deeds[0].starts_with("You swapped")
+        (:hedge, :bare_fence) =>
+          expect deeds.size == 1 and tab.attribute(css(".hedge"), "data-fence") == "3 5"
+        else => expect deeds.is_empty()
+      }
+    }
+  }
+}
+
+test "a drag that begins during the trades skips them, and picks up nothing that they bring" {
+  tab = open_tab("/#street-5")
+  tab.click("Turn sound off")
+  swap(tab, 0, 1)
+  carry_gnome_to(tab, garden(3))
+  wait(each(0s, 10s))
+  if each(false, true) { tab.hover(garden(2)) }
+  tab.pointer_up()
+  expect not tab.is_visible("Skip") and tab.count(css(".held")) == 0 and figure(tab, "moves") == 1
+}
+
+test "a press that slips along a bare fence still raises a hedge there" {
+  tab = open_tab("/#street-9")
+  tab.point_at(fence(2, 4), 24.0, 60.0)
+  tab.pointer_down()
+  tab.point_at(fence(2, 4), 28.0, 90.0)
+  tab.pointer_up()
+  expect tab.attribute(css(".hedge"), "data-fence") == "2 4" and figure(tab, "moves") == 1
 }
 
 test "a finger drags an ornament, and a touch that's interrupted puts it back" {
