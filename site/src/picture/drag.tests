@@ -80,6 +80,15 @@ test "a hedge is dragged to another fence" {
   expect tab.count(css(".hedge[data-fence='1 3']")) == 1 and figure(tab, "moves") == 1
 }
 
+test "a hedge is dragged to a side fence in the top row" {
+  tab = open_tab("/#street-7")
+  tab.hover(fence(2, 4))
+  tab.pointer_down()
+  tab.hover(fence(0, 2))
+  tab.pointer_up()
+  expect tab.attribute(css(".hedge"), "data-fence") == "0 2" and figure(tab, "moves") == 1
+}
+
 test "a press on a bare fence that's let go off the street raises no hedge" {
   tab = open_tab("/#street-9")
   tab.hover(fence(2, 3))
