@@ -89,6 +89,24 @@ test "a hedge is dragged to a side fence in the top row" {
   expect tab.attribute(css(".hedge"), "data-fence") == "0 2" and figure(tab, "moves") == 1
 }
 
+test "a hedge can be dragged to every fence, whichever way the street runs" {
+  set_time_limit(120s)
+  tab = open_tab("/#street-10")
+  tab.click("Turn sound off")
+  tab.resize(each(1280, 390), 1400)
+  for high in 1..6 {
+    for low in max(high - 2, 0)..high {
+      if (low, high) == (3, 4) { continue }
+      tab.hover(fence(3, 4))
+      tab.pointer_down()
+      tab.hover(fence(low, high))
+      tab.pointer_up()
+      expect tab.attribute(css(".hedge"), "data-fence") == "{low} {high}"
+      tab.press("r")
+    }
+  }
+}
+
 test "a press on a bare fence that's let go off the street raises no hedge" {
   tab = open_tab("/#street-9")
   tab.hover(fence(2, 3))
