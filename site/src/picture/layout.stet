@@ -105,7 +105,9 @@ pub fn Layout.empty_corners(self) -> List<Point> {
   [@point(inset, across), @point(@length() - inset, side_of(@houses) * across)]
 }
 
+// A line runs straight down, or straight to the right.
 pub data Line { from: Point, to: Point }
+  where (from.x == to.x and from.y <= to.y) or (from.y == to.y and from.x <= to.x)
 
 pub fn Line.length(self) -> F64 { @from.distance_to(@to) }
 
@@ -116,23 +118,20 @@ pub fn Line.at(self, share: F64) -> Point {
 
 pub fn Line.middle(self) -> Point { @at(0.5) }
 
-// This is only for a line that runs straight down or to the right.
 fn Line.distance_to(self, point: Point) -> F64 {
   point.distance_to(Point { x: point.x.clamp(@from.x, @to.x), y: point.y.clamp(@from.y, @to.y) })
 }
 
 pub fn Line.degrees(self) -> F64 { @from.degrees_to(@to) }
 
-// A fence's line runs down or to the right.
 pub fn Layout.fence(self, fence: Fence) -> Line {
   start = @start_of(fence.high)
-  end = if fence.is_side_fence() {
-    @point(start, side_of(fence.high) * @shape.garden_depth)
-  } else {
-    @point(@start_of(fence.high + 1), 0.0)
+  if not fence.is_side_fence() {
+    return Line { from: @point(start, 0.0), to: @point(@start_of(fence.high + 1), 0.0) }
   }
 
-  Line { from: @point(start, 0.0), to: end }
+  front = side_of(fence.high) * @shape.garden_depth
+  Line { from: @point(start, min(front, 0.0)), to: @point(start, max(front, 0.0)) }
 }
 
 // The picture is scaled to fit its element, and centered there.
