@@ -81,12 +81,12 @@ pub fn choose(spot: Spot) {
   }
 }
 
-// Starts a drag. Returns false if there's nothing here that can be dragged just now.
-pub fn pick_up(spot: Spot) -> Bool {
-  if @stage is not none or @is_won or not hand.has_piece(@game.street(), spot) { return false }
+// Starts a drag, if there's a piece here. Like a click, it only hurries any trades along.
+pub fn pick_up(spot: Spot) {
+  if @stage is not none { return skip_trades() }
+  if @is_won or not hand.has_piece(@game.street(), spot) { return }
   put_down()
   @held = spot
-  true
 }
 
 // Ends a drag. Unless the drop makes a move, the piece goes back where it was.

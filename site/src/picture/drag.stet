@@ -13,11 +13,11 @@ data Press { spot: Spot, pointer: Int, origin: Point, may_scroll: Bool }
 var press: Press? = none
 var pointer_at: Point? = none
 
-// The browser may follow a drag with a click on the piece, which mustn't pick it up again.
+// The browser may follow a drag with a click where it began, even if nothing was carried.
 var has_dragged = false
 
 // Where the piece in hand is, while it's being dragged. Escape or Undo can take it away midway.
-pub live position = if session.held is not none { @pointer_at } else { none }
+pub live position = if session.held == @press?.spot { @pointer_at } else { none }
 
 pub fn begin(spot: Spot, event: PointerEvent) {
   if event.button != 0 or @pointer_at is not none { return }
@@ -34,13 +34,20 @@ pub fn grip() {
 pub fn follow(layout: Layout, event: PointerEvent) {
   current = @press else return
   if current.pointer != event.id or current.may_scroll { return }
+  at = layout.from_pixels(Point { x: event.x, y: event.y }, event.width, event.height)
   if not @has_dragged {
     if in_window(event).distance_to(current.origin) < slack { return }
-    if not session.pick_up(current.spot) { return }
+
+    // With nothing to carry, a press is a click for as long as it stays by its fence.
+    if current.spot is :fence(pressed) and not session.shown.hedges.has(pressed) {
+      if layout.fence_near(at) == pressed { return }
+    }
+
     @has_dragged = true
+    session.pick_up(current.spot)
   }
 
-  @pointer_at = layout.from_pixels(Point { x: event.x, y: event.y }, event.width, event.height)
+  @pointer_at = at
 }
 
 // The spot that the dragged piece would be dropped on.

@@ -137,11 +137,11 @@ test "a press that's let go somewhere else moves the piece that was under it, or
       })
 
       tab.pointer_down()
-      tab.hover(match to {
-        :lawn => garden(5)
-        :bare_fence => fence(3, 5)
-        else => css("h1")
-      })
+      match to {
+        :lawn => tab.hover(garden(5))
+        :bare_fence => tab.point_at(fence(3, 5), 20.0, 80.0)
+        else => tab.hover(css("h1"))
+      }
 
       is_over_a_garden = tab.count(css("[id^=garden].under-drag")) == 1
       tab.pointer_up()
