@@ -1,6 +1,7 @@
 import test_tabs { BrowserTab, css, open_tab }
+import ../fence
 import ../reading { figure }
-import ./layout { Point }
+import ./layout { Layout, Point, Shape }
 
 with test_tabs
 
@@ -14,4 +15,35 @@ test "a press on the end of a hedge picks it up, and doesn't raise a spare besid
   tab = open_tab("/#street-12")
   press_at(tab, Point { x: 240.0, y: -8.0 })
   expect figure(tab, "moves") == 0 and tab.count(css(".hedge.held")) == 1
+}
+
+// Street 9 has two spares, so a press that strays on to a bare fence would raise the second.
+test "any hedge is picked up by a press at either end, on either side" {
+  set_time_limit(120s)
+  (shape, width) = each((Shape.wide, 1280), (Shape.tall, 390))
+  tab = open_tab("/#street-9")
+  tab.click("Turn sound off")
+  tab.resize(width, 1400)
+  for between in fence.all_among(5) {
+    tab.click(reading.fence(between.low, between.high))
+    tab.press("escape")
+    line = Layout { shape, houses: 6 }.fence(between)
+    for share in [0.03, 0.97] {
+      for off in [-12.0, 12.0] {
+        (x, y) = if line.from.x == line.to.x { (off, 0.0) } else { (0.0, off) }
+        press_at(tab, line.at(share).plus(x, y))
+        expect figure(tab, "moves") == 1 and tab.count(css(".hedge.held")) == 1
+        tab.press("escape")
+      }
+    }
+
+    tab.press("r")
+  }
+}
+
+test "a fence that meets a hedge takes a press just clear of it" {
+  (at, raised) = each((Point { x: 270.0 }, "1 2"), (Point { x: 256.0, y: -30.0 }, "0 2"))
+  tab = open_tab("/#street-12")
+  press_at(tab, at)
+  expect tab.count(css(".hedge[data-fence='{raised}']")) == 1
 }
