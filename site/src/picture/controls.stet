@@ -6,7 +6,7 @@ import ../session
 import ../words
 import ./attention
 import ./drag
-import ./layout { Layout }
+import ./layout { Layout, fence_width }
 
 pub view Controls(layout: Layout) {
   live has_hedges = session.shown.hedges.size + session.shown.spare_hedges > 0
@@ -45,9 +45,10 @@ view GardenButton(layout: Layout, house: Size) {
 }
 
 view FenceButton(layout: Layout, between: Fence) {
-  live line = layout.fence(between)
+  live hedges = session.shown.hedges
+  live has_hedge = @hedges.has(between)
+  live line = if @has_hedge { layout.fence(between) } else { layout.clear_part(between, @hedges) }
   live half = @line.length() / 2.0
-  live has_hedge = session.shown.hedges.has(between)
   live kind = if @has_hedge { "Hedge" } else { "Fence" }
 
   <Button
@@ -59,9 +60,15 @@ view FenceButton(layout: Layout, between: Fence) {
   >
     <g transform="{@line.middle().translation()} rotate({@line.degrees()})">
       <rect class="outline" x={-@half} y="-26" width={2.0 * @half} height="52" rx="24"/>
-      <rect class="target" x={-@half} y="-24" width={2.0 * @half} height="48"/>
+      <rect
+        class="target"
+        x={-@half}
+        y={-fence_width / 2.0}
+        width={2.0 * @half}
+        height={fence_width}
+      />
       if @has_hedge {
-        <Handle width={2.0 * @half} height={48.0}/>
+        <Handle width={2.0 * @half} height={fence_width}/>
       }
     </g>
   </Button>

@@ -134,6 +134,24 @@ pub fn Layout.fence(self, fence: Fence) -> Line {
   Line { from: @point(start, min(front, 0.0)), to: @point(start, max(front, 0.0)) }
 }
 
+// How wide a fence or a hedge is to the pointer.
+pub const fence_width = 48.0
+
+// How far a hedge's leaves spread past the end of its fence.
+const overhang = 8.0
+
+// The part of a bare fence that's clear of the hedges that meet it.
+pub fn Layout.clear_part(self, fence: Fence, hedges: [Fence]) -> Line {
+  line = @fence(fence)
+  covered = [line.from, line.to].map(end => {
+    meeting = hedges.filter(hedge => @fence(hedge).distance_to(end) == 0.0)
+    is_crossed = meeting.any(hedge => hedge.is_side_fence() != fence.is_side_fence())
+    if is_crossed { fence_width / 2.0 } else if meeting.is_empty() { 0.0 } else { overhang }
+  })
+
+  Line { from: line.at(covered[0] / line.length()), to: line.at(1.0 - covered[1] / line.length()) }
+}
+
 // The picture is scaled to fit its element, and centered there.
 pub fn Layout.from_pixels(self, pixels: Point, width: F64, height: F64) -> Point {
   bounds = @bounds()
