@@ -6,7 +6,7 @@ import ../session
 import ../words
 import ./attention
 import ./drag
-import ./layout { Layout, fence_width }
+import ./layout { Layout, fence_width, overhang }
 
 pub view Controls(layout: Layout) {
   live has_hedges = session.shown.hedges.size + session.shown.spare_hedges > 0
@@ -48,7 +48,7 @@ view FenceButton(layout: Layout, between: Fence) {
   live hedges = session.shown.hedges
   live has_hedge = @hedges.has(between)
   live line = if @has_hedge { layout.fence(between) } else { layout.clear_part(between, @hedges) }
-  live half = @line.length() / 2.0
+  live half = @line.length() / 2.0 + (if @has_hedge { overhang } else { 0.0 })
   live kind = if @has_hedge { "Hedge" } else { "Fence" }
 
   <Button

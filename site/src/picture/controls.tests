@@ -28,7 +28,9 @@ test "any hedge is picked up by a press at either end, on either side" {
     tab.click(reading.fence(between.low, between.high))
     tab.press("escape")
     line = Layout { shape, houses: 6 }.fence(between)
-    for share in [0.03, 0.97] {
+
+    // The leaves spread a little past the fence's ends.
+    for share in [-0.04, 0.03, 0.97, 1.04] {
       for off in [-12.0, 12.0] {
         (x, y) = if line.from.x == line.to.x { (off, 0.0) } else { (0.0, off) }
         press_at(tab, line.at(share).plus(x, y))

@@ -138,7 +138,7 @@ pub fn Layout.fence(self, fence: Fence) -> Line {
 pub const fence_width = 48.0
 
 // How far a hedge's leaves spread past the end of its fence.
-const overhang = 8.0
+pub const overhang = 10.0
 
 // The part of a bare fence that's clear of the hedges that meet it.
 pub fn Layout.clear_part(self, fence: Fence, hedges: [Fence]) -> Line {
