@@ -221,3 +221,20 @@ test "scrolling a phone to reach a far garden keeps the ornament in hand" {
   expect tab.bounding_box(garden(0)).y < top
   expect tab.count(css(".piece.held[data-garden='0']")) == 1 and figure(tab, "moves") == 0
 }
+
+fn open_on_phone(address: Str) -> BrowserTab {
+  tab = open_blank_tab()
+  tab.add_touch_screen()
+  tab.resize(390, 800)
+  tab.visit(address)
+  tab
+}
+
+test "a click with no press picks its garden, though a finger has just dragged" {
+  tab = open_on_phone("/")
+  tab.finger_down(css("#garden-1 .handle"), 35.0, 35.0)
+  tab.finger_move(css("h1"), 10.0, 10.0)
+  tab.finger_up()
+  tab.fire_event(garden(0), "click")
+  expect tab.count(css(".piece.held[data-ornament=flamingo]")) == 1 and figure(tab, "moves") == 0
+}
