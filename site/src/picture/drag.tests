@@ -1,5 +1,7 @@
 import test_tabs { BrowserTab, css, open_blank_tab, open_tab, wait }
+import ../fence as fences { Fence }
 import ../reading { fence, figure, garden, gardens, swap }
+import ./layout { Line, Shape }
 
 with test_tabs
 
@@ -237,4 +239,77 @@ test "a click with no press picks its garden, though a finger has just dragged" 
   tab.finger_up()
   tab.fire_event(garden(0), "click")
   expect tab.count(css(".piece.held[data-ornament=flamingo]")) == 1 and figure(tab, "moves") == 0
+}
+
+type Pointer = mouse | finger
+
+// A pointer on a street, which is given its positions in the picture's own units.
+data Player { tab: BrowserTab, pointer: Pointer, layout: Layout }
+
+fn Player.new(pointer: Pointer, address: Str) -> Player {
+  tab = if pointer == :finger { open_on_phone(address) } else { open_tab(address) }
+  tab.click("Turn sound off")
+  shape: Shape = if pointer == :finger { :tall } else { :wide }
+  Player { tab, pointer, layout: Layout { shape, houses: tab.count(css(".lawn")) } }
+}
+
+fn Player.press(self, at: Point) {
+  if @pointer == :finger { return @tab.finger_down(css(".board"), at.x, at.y) }
+  @tab.point_at(css(".board"), at.x, at.y)
+  @tab.pointer_down()
+}
+
+fn Player.slide(self, to: Point) {
+  if @pointer == :finger { return @tab.finger_move(css(".board"), to.x, to.y) }
+  @tab.point_at(css(".board"), to.x, to.y)
+}
+
+fn Player.let_go(self) {
+  if @pointer == :finger { @tab.finger_up() } else { @tab.pointer_up() }
+}
+
+fn Player.fence(self, low: Size, high: Size) -> Line { @layout.fence(Fence { low, high }) }
+
+// The gardens and fences that are picked.
+fn picked(tab: BrowserTab) -> Int { tab.count(css(".spot[aria-pressed=true]")) }
+
+type Ending = let_go | escape | interruption
+
+// Street 12 has a hedge between houses 0 and 1.
+test "however a drag ends, it picks nothing, and the next click with no press does" {
+  set_time_limit(120s)
+  (pointer, ending) = each(
+    (Pointer.mouse, Ending.let_go),
+    (Pointer.mouse, Ending.escape),
+    (Pointer.finger, Ending.let_go),
+    (Pointer.finger, Ending.escape),
+    (Pointer.finger, Ending.interruption),
+  )
+  player = Player(pointer, "/#street-12")
+  tab = player.tab
+  (ornament, far_ornament) = (player.layout.ornament_spot(0), player.layout.ornament_spot(3))
+  hedge = player.fence(0, 1)
+  off_the_street = player.layout.empty_corners()[0]
+
+  // The last is so short that the browser takes a finger's for a tap, and adds a click.
+  drags: List<(Point, List<Point>)> = [
+    (ornament, [far_ornament]),
+    (ornament, [off_the_street]),
+    (ornament, [far_ornament, ornament]),
+    (hedge.middle(), [player.fence(2, 3).middle()]),
+    (hedge.at(1.05), [hedge.at(1.2)]),
+  ]
+  for (from, path) in drags {
+    tab.press("r")
+    player.press(from)
+    for to in path { player.slide(to) }
+    expect tab.count(css(".carried")) == 1
+    if ending == :escape { tab.press("escape") }
+    if ending == :interruption { tab.cancel_touch() } else { player.let_go() }
+    expect picked(tab) == 0 and figure(tab, "moves") <= 1
+
+    tab.press("escape")
+    tab.fire_event(garden(0), "click")
+    expect tab.count(css(".piece.held[data-garden='0']")) == 1
+  }
 }
