@@ -24,6 +24,7 @@ pub view Board(shape: Shape) {
     on.pointermove={drag.follow(@layout, event)}
     on.pointerup={drag.end(@layout, event)}
     on.pointercancel={drag.cancel()}
+    on.touchend={drag.end_touch(event)}
     // A press on the street before this one will never be let go.
     on.mount={drag.cancel()}
   >

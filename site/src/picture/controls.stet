@@ -67,9 +67,8 @@ view FenceButton(layout: Layout, between: Fence) {
         width={2.0 * @half}
         height={fence_width}
       />
-      if @has_hedge {
-        <Handle width={2.0 * @half} height={fence_width}/>
-      }
+      // If this left with its hedge, the click or the touch that ends the drag would be lost too.
+      <Handle width={2.0 * @half} height={if @has_hedge { fence_width } else { 0.0 }}/>
     </g>
   </Button>
 }
@@ -104,7 +103,7 @@ view Button(layout: Layout, spot: Spot, children: view(), ...g) {
     on.pointerleave={attention.look_away(spot)}
     on.focus={attention.look_at(spot)}
     on.blur={attention.look_away(spot)}
-    on.click={drag.click(spot)}
+    on.click={drag.click(spot, event)}
     // A win moves the focus, and the browser would press whatever had it next.
     on.keydown.enter.prevent={if not event.repeat { session.choose(spot) }}
     on.keydown.space.prevent={if not event.repeat { session.choose(spot) }}

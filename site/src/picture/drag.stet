@@ -13,15 +13,15 @@ data Press { spot: Spot, pointer: Int, origin: Point, may_scroll: Bool }
 var press: Press? = none
 var pointer_at: Point? = none
 
-// The browser may follow a drag with a click where it began, even if nothing was carried.
-var has_dragged = false
+// A drag has just been let go, and the browser may add a click to it.
+var is_click_due = false
 
 // Where the piece in hand is, while it's being dragged. Escape or Undo can take it away midway.
 pub live position = if session.held == @press?.spot { @pointer_at } else { none }
 
 pub fn begin(spot: Spot, event: PointerEvent) {
   if event.button != 0 or @pointer_at is not none { return }
-  @has_dragged = false
+  @is_click_due = false
   @press = Press { spot, pointer: event.id, origin: in_window(event), may_scroll: event.touch }
 }
 
@@ -35,7 +35,7 @@ pub fn follow(layout: Layout, event: PointerEvent) {
   current = @press else return
   if current.pointer != event.id or current.may_scroll { return }
   at = layout.from_pixels(Point { x: event.x, y: event.y }, event.width, event.height)
-  if not @has_dragged {
+  if @pointer_at is none {
     if in_window(event).distance_to(current.origin) < slack { return }
 
     // With nothing to carry, a press is a click for as long as it stays by its fence.
@@ -43,7 +43,6 @@ pub fn follow(layout: Layout, event: PointerEvent) {
       if layout.fence_near(at) == pressed { return }
     }
 
-    @has_dragged = true
     session.pick_up(current.spot)
   }
 
@@ -61,8 +60,15 @@ pub fn target(layout: Layout) -> Spot? {
 
 pub fn end(layout: Layout, event: PointerEvent) {
   if @press?.pointer != event.id { return }
+  @is_click_due = @pointer_at is not none
   if @position is not none { session.drop_on(target(layout)) }
   forget()
+}
+
+// There's no telling whether a finger's drag would get a click, so this sees that it doesn't.
+pub fn end_touch(event: BasicEvent) {
+  if @is_click_due { event.prevent_default() }
+  @is_click_due = false
 }
 
 pub fn cancel() {
@@ -70,9 +76,10 @@ pub fn cancel() {
   forget()
 }
 
-pub fn click(spot: Spot) {
-  if not @has_dragged { session.choose(spot) }
-  @has_dragged = false
+// A click with no press, as an assistive tool sends, may say so by a count of 0.
+pub fn click(spot: Spot, event: PointerEvent) {
+  if not @is_click_due or event.click_count == 0 { session.choose(spot) }
+  @is_click_due = false
 }
 
 fn forget() {
