@@ -313,3 +313,55 @@ test "however a drag ends, it picks nothing, and the next click with no press do
     expect tab.count(css(".piece.held[data-garden='0']")) == 1
   }
 }
+
+// Presses the middle of a target, and lets go this many pixels to the right and down.
+fn Player.slip_on(self, target: Str, x: F64, y: F64) {
+  box = @tab.bounding_box(target)
+  middle = Point { x: box.width / 2.0, y: box.height / 2.0 }
+  if @pointer == :finger {
+    @tab.finger_down(target, middle.x, middle.y)
+    @tab.finger_move(target, middle.x + x, middle.y + y)
+  } else {
+    @tab.point_at(target, middle.x, middle.y)
+    @tab.pointer_down()
+    @tab.point_at(target, middle.x + x, middle.y + y)
+  }
+
+  @let_go()
+}
+
+fn Player.tap(self, target: Str) {
+  if @pointer == :finger { @tab.tap(target) } else { @tab.click(target) }
+}
+
+test "a second tap that slips still swaps" {
+  player = Player(each(Pointer.mouse, Pointer.finger), "/#street-1")
+  player.tap(garden(0))
+  player.slip_on(css("#garden-3 .handle"), 12.0, 0.0)
+  expect gardens(player.tab) == [:fountain, :gnome, :duck, :flamingo]
+  expect figure(player.tab, "moves") == 1 and player.tab.is_visible(css(".verdict .rosette.gold"))
+}
+
+test "a tap that slips picks up and puts down, but a drag that comes home is called off" {
+  player = Player(each(Pointer.mouse, Pointer.finger), "/#street-1")
+  player.slip_on(css("#garden-3 .handle"), 12.0, 0.0)
+  expect player.tab.count(css(".piece.held[data-ornament=fountain]")) == 1
+  player.slip_on(css("#garden-3 .handle"), 12.0, 0.0)
+  expect_nothing_happened(player.tab)
+
+  player.tap(garden(0))
+  player.press(player.layout.ornament_spot(3))
+  for house in [2, 3] { player.slide(player.layout.ornament_spot(house)) }
+  player.let_go()
+  expect_nothing_happened(player.tab)
+}
+
+test "a tap that slips along a hedge picks it up" {
+  (pointer, x, y) = each((Pointer.mouse, 0.0, 15.0), (Pointer.finger, 15.0, 0.0))
+  player = Player(pointer, "/#street-4")
+  player.slip_on(fence(0, 2), x, y)
+  expect player.tab.count(css(".hedge.held")) == 1
+  player.tap(fence(0, 1))
+  wait(5s)
+  expect player.tab.has_text(css(".verdict"), "Peace in 1 move!")
+}
