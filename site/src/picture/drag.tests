@@ -365,3 +365,107 @@ test "a tap that slips along a hedge picks it up" {
   wait(5s)
   expect player.tab.has_text(css(".verdict"), "Peace in 1 move!")
 }
+
+// Starts over, picks `in_hand`, and presses along this path. Returns all that the page then says.
+fn Player.outcome(self, in_hand: Text?, path: [Point]) -> Text {
+  @tab.press("r")
+  if in_hand is some(piece) { @tab.press_in(piece, "enter") }
+  @press(path[0])
+  for to in path[1..] { @slide(to) }
+  @let_go()
+  expect @tab.count(css(".carried")) == 0
+  @tab.screen()
+}
+
+// Street 12 has a hedge between houses 0 and 1, and one to spare. No path here scrolls a phone.
+test "a press that never leaves its place does what a still tap does, whatever is in hand" {
+  set_time_limit(120s)
+  player = Player(each(Pointer.mouse, Pointer.finger), "/#street-12")
+  in_hand = each(none, some(garden(2)), some(garden(3)), some(fence(0, 1)))
+  (ornament, lawn) = (player.layout.ornament_spot(2), player.layout.resident_spot(2))
+  corner = player.layout.garden(2).corner().plus(6.0, 6.0)
+  (hedge, bare) = (player.fence(0, 1), player.fence(2, 4))
+  var paths: List<List<Point>> = [
+    [ornament, ornament.plus(14.0, 0.0)],
+    [ornament, corner, ornament],
+    [lawn, lawn.plus(14.0, 0.0)],
+    [lawn, ornament],
+  ]
+
+  // Fences take no presses while an ornament is in hand. At their ends, another fence is nearer.
+  if in_hand is none or in_hand == fence(0, 1) {
+    paths.push([hedge.middle(), hedge.at(0.63)])
+    paths.push([hedge.middle(), hedge.at(1.05)])
+    paths.push([bare.middle(), bare.at(0.9).plus(12.0, 12.0)])
+  }
+
+  for path in paths {
+    expect player.outcome(in_hand, path) == player.outcome(in_hand, path[..1])
+  }
+}
+
+test "Escape calls off a press that has slipped, and an interruption leaves the hand as it was" {
+  (ending, still_held) = each((Ending.escape, 0), (Ending.interruption, 1))
+  player = Player(:finger, "/#street-1")
+  player.tap(garden(0))
+  ornament = player.layout.ornament_spot(3)
+  player.press(ornament)
+  player.slide(ornament.plus(each(14.0, -40.0), 0.0))
+  expect player.tab.attribute(css(".carried use"), "href") == "#art-fountain"
+  if ending == :escape {
+    player.tab.press("escape")
+    player.let_go()
+  } else {
+    player.tab.cancel_touch()
+  }
+
+  expect figure(player.tab, "moves") == 0 and picked(player.tab) == still_held
+  expect player.tab.count(css(".piece.held[data-garden='0']")) == still_held
+}
+
+test "a press during the trades only skips them, even if it's held until they're over" {
+  set_time_limit(120s)
+  player = Player(each(Pointer.mouse, Pointer.finger), "/#street-5")
+  (ornament, lawn) = (player.layout.ornament_spot(2), player.layout.resident_spot(2))
+  for at in [ornament, lawn, player.fence(0, 2).middle()] {
+    for (slip, held_for) in [(20.0, 0s), (20.0, 10s), (0.0, 10s)] {
+      player.tab.press("r")
+      swap(player.tab, 0, 1)
+      expect player.tab.is_visible("Skip")
+      player.press(at)
+      wait(held_for)
+      player.slide(at.plus(slip, 0.0))
+      player.let_go()
+      expect not player.tab.is_visible("Skip")
+      expect picked(player.tab) == 0 and figure(player.tab, "moves") == 1
+    }
+  }
+}
+
+type Gesture = scroll | scroll_and_back | leave_and_return | pinch | interruption
+
+test "a finger on a lawn picks nothing if it scrolls, leaves, pinches or is interrupted" {
+  player = Player(:finger, "/#street-15")
+  player.tap(garden(0))
+  lawn = player.layout.resident_spot(1)
+  player.press(lawn)
+  match each(Gesture.scroll, :scroll_and_back, :leave_and_return, :pinch, :interruption) {
+    :scroll => player.slide(lawn.plus(0.0, -50.0))
+    :scroll_and_back => for y in [-50.0, 20.0] { player.slide(lawn.plus(0.0, y)) }
+    :leave_and_return => for x in [-120.0, 0.0] { player.slide(lawn.plus(x, 0.0)) }
+    :pinch => {
+      player.tab.finger_down(css(".board"), lawn.x, lawn.y + 90.0, finger: 2)
+      player.tab.finger_move(css(".board"), lawn.x, lawn.y + 30.0, finger: 2)
+      player.tab.finger_up(finger: 2)
+    }
+    :interruption => {
+      player.slide(lawn.plus(50.0, 0.0))
+      player.tab.cancel_touch()
+      player.press(player.layout.empty_corners()[0])
+    }
+  }
+
+  player.let_go()
+  expect player.tab.count(css(".piece.held[data-garden='0']")) == 1
+  expect figure(player.tab, "moves") == 0
+}
