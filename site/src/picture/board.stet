@@ -23,8 +23,10 @@ pub view Board(shape: Shape) {
     aria-label="The street"
     on.pointermove={drag.follow(@layout, event)}
     on.pointerup={drag.end(@layout, event)}
-    on.pointercancel={drag.cancel()}
-    on.touchend={drag.end_touch(event)}
+    on.pointercancel={drag.cancel_pointer()}
+    on.touchmove={drag.follow_touch(@layout, event)}
+    on.touchend={drag.end_touch(@layout, event)}
+    on.touchcancel={drag.cancel()}
     // A press on the street before this one will never be let go.
     on.mount={drag.cancel()}
   >

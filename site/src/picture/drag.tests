@@ -33,7 +33,8 @@ test "dragging an ornament to another garden swaps them, whatever the window's s
 
 test "an ornament that's dropped off the street, or back home, costs nothing" {
   tab = open_tab("/")
-  carry_gnome_to(tab, each(css("h1"), garden(1)))
+  carry_gnome_to(tab, garden(3))
+  tab.hover(each(css("h1"), garden(1)))
   tab.pointer_up()
   expect_nothing_happened(tab)
 }

@@ -178,3 +178,16 @@ pub fn Layout.fence_near(self, point: Point) -> Fence? {
 
   nearest
 }
+
+// Whether a pointer is on this fence or near it. Where fences meet, it can be on several.
+pub fn Layout.is_by_fence(self, fence: Fence, point: Point) -> Bool {
+  Line { from, to } = @fence(fence)
+  (x, y) = if from.x == to.x {
+    (fence_width / 2.0, overhang)
+  } else {
+    (overhang, fence_width / 2.0)
+  }
+
+  is_on = from.x - x <= point.x <= to.x + x and from.y - y <= point.y <= to.y + y
+  is_on or @fence_near(point) == fence
+}

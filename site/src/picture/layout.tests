@@ -38,3 +38,27 @@ test "a drop in the middle of a garden or a house finds that lot, and no fence" 
     }
   }
 }
+
+test "a press stays by its fence right to the corners, but not in a garden or on another fence" {
+  layout = Layout { shape: each(Shape.wide, Shape.tall), houses: 8 }
+  for between in fence.all_among(8) {
+    line = layout.fence(between)
+    (x, y) = if line.from.x == line.to.x { (23.0, 9.0) } else { (9.0, 23.0) }
+    for at in [
+      line.from.plus(-x, -y),
+      line.from.plus(x, -y),
+      line.to.plus(-x, y),
+      line.to.plus(x, y),
+    ] {
+      expect layout.is_by_fence(between, at)
+    }
+
+    for house in 0..8 {
+      expect not layout.is_by_fence(between, layout.garden(house).center())
+    }
+
+    for other in fence.all_among(8) {
+      expect layout.is_by_fence(between, layout.fence(other).middle()) == (other == between)
+    }
+  }
+}
