@@ -1,5 +1,5 @@
 import test_tabs { BrowserTab, css, open_blank_tab, open_tab, role, wait }
-import ./reading { figure, garden, swap }
+import ./reading { figure, garden, gardens, prompt, swap }
 
 with test_tabs
 
@@ -113,4 +113,40 @@ test "on a phone, the next street begins at the top of the page" {
   expect tab.bounding_box(css("h1")).y < 0.0
   tab.click("Next street")
   expect tab.bounding_box(css("h1")).y >= 0.0
+}
+
+const no_street = "That link names no street."
+
+test "a link at the end of a sentence opens its street, and gets its clean address" {
+  (link, name, par, address) = each(
+    ("lot-42.", "Snoop Terrace", 2, "lot-42"),
+    ("lot-42).", "Snoop Terrace", 2, "lot-42"),
+    ("day-2027-01-09!", "Snoop Row", 3, "day-2027-01-09"),
+  )
+  tab = open_tab("/#{link}")
+  expect street_name(tab) == name and figure(tab, "par") == par
+  expect tab.address() == "/#{address}" and prompt(tab) != no_street
+}
+
+test "a link that names no street says so, until a garden is picked" {
+  tab = open_tab(each("/#street-16", "/#day-2027-02-30", "/#lot-4x2"))
+  expect street_name(tab) == "Gnome Close" and prompt(tab) == no_street
+  tab.click(garden(1))
+  expect prompt(tab) == "Swap the gnome with what? Pick any other garden."
+}
+
+test "an address with no link in it brings no message" {
+  tab = open_tab(each("/", "/#"))
+  expect street_name(tab) == "Gnome Close"
+  expect prompt(tab) == "Pick an ornament, and then another to swap it with."
+}
+
+test "a link that names no street leaves the open one as it was" {
+  tab = open_tab("/#street-5")
+  swap(tab, 0, 1)
+  wait(10s)
+  before = gardens(tab)
+  tab.visit("/#street-99")
+  expect street_name(tab) == "Curtain Twitch Court" and gardens(tab) == before
+  expect figure(tab, "moves") == 1 and prompt(tab) == no_street and tab.address() == "/#street-5"
 }
