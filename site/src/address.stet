@@ -33,6 +33,13 @@ pub fn parse(slug: Str) -> Address? {
 // A link opens the street that it was made for, so no two streets share a link or a saved result.
 pub proof fn slug_reads_back(address: Address) { claim parse(address.slug()) == address }
 
+// The marks that a sentence leaves after a link never change which street it names, if any.
+pub proof fn marks_are_ignored(link: Str, marked: Str) {
+  require marked.starts_with(link)
+  require every i in link.size..marked.size { ".,;:!?)".has(marked[i]) }
+  claim parse(marked) == parse(link)
+}
+
 pub fn Address.puzzle(self) -> Puzzle {
   match self {
     :village(number) => village.numbered(number)
