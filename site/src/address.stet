@@ -20,7 +20,21 @@ pub fn Address.slug(self) -> Text {
   }
 }
 
-pub fn parse(slug: Str) -> Address? {
+// What a sentence may leave after a link.
+const sentence_marks = ascii_set(".,;:!?)")
+
+// The street that a link names, given what follows its #.
+pub fn parse(link: Str) -> Address? {
+  // Dropping the marks spoils no link that names a street as it stands.
+  claim if from_slug(link) is some(address) { result == address }
+
+  // Nothing else is guessed at.
+  claim if link.size == 0 or not ".,;:!?)".has(link[link.size - 1]) { result == from_slug(link) }
+
+  from_slug(link.trim_end_chars(sentence_marks))
+}
+
+fn from_slug(slug: Str) -> Address? {
   (kind, some(rest)) = slug.cut('-') else return none
   match kind {
     "street" => :village(try village.Number.of(try rest.to_int()))

@@ -53,7 +53,7 @@ pub view Gossip() {
 pub view Toolbar() {
   <div class="toolbar">
     <div role="status" class="prompt">
-      if session.is_won { <Verdict/> } else { {prompt.text()} }
+      if session.is_won and session.notice is none { <Verdict/> } else { {prompt.text()} }
     </div>
     if session.stage is not none {
       <button class="ghost" on.click={session.skip_trades()}>

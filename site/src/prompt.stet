@@ -5,6 +5,7 @@ import ./street { Move, Street }
 import ./words
 
 pub fn text() -> Text {
+  if session.notice == some(:no_street) { return "That link names no street." }
   street = session.shown
   match street.rings() {
     [] => {}

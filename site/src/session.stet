@@ -13,9 +13,9 @@ import ./street { Move }
 const stage_time = 1700ms
 
 // Something to tell the player, until they next do anything.
-pub type Notice = no_hedge
+pub type Notice = no_hedge | no_street
 
-pub var location = requested()
+pub var location = address.parse(router.fragment()) else progress.first_unwon()
 pub var puzzle = @location.puzzle()
 pub var game = Game(@puzzle.street)
 
@@ -46,21 +46,36 @@ tested claim if @stage is some(index) {
 tested claim if @held is some(spot) { @stage is none and hand.has_piece(@game.street(), spot) }
 tested claim if @hint is some(:suggestion(move, _)) { @game.street().allows(move) }
 
-fn requested() -> Address { address.parse(router.fragment()) else progress.first_unwon() }
-
 task follow_address {
   restart on router.fragment()
 
-  wanted = requested()
-  if wanted != @location {
+  link = router.fragment()
+  requested = if link.is_empty() { some(progress.first_unwon()) } else { address.parse(link) }
+  if requested is some(wanted) and wanted != @location {
     @location = wanted
     @puzzle = wanted.puzzle()
     start_over()
     Window.scroll("html", 0, 0)
   }
 
+  // Putting the address right runs this again, which has to leave the notice alone.
+  if link == @location.slug() { return }
+  if requested is none { @notice = :no_street } else { forget_bad_link() }
+
   // With its street in the address, a reload stays on it even once it's won.
-  if router.fragment() != wanted.slug() { router.replace("#{wanted.slug()}") }
+  router.replace("#{@location.slug()}")
+}
+
+// Even a click that leaves the game alone, such as one that opens the map, is doing something.
+task await_click {
+  run while @notice == some(:no_street)
+
+  await Window.wait_for(["click"])
+  forget_bad_link()
+}
+
+fn forget_bad_link() {
+  if @notice == some(:no_street) { @notice = none }
 }
 
 pub fn open_a_surprise() {
@@ -68,6 +83,8 @@ pub fn open_a_surprise() {
 }
 
 pub fn choose(spot: Spot) {
+  forget_bad_link()
+
   // The player picked this on a street that's about to change, so it only hurries the trades along.
   if @stage is not none { return skip_trades() }
   if @is_won { return }
@@ -83,6 +100,7 @@ pub fn choose(spot: Spot) {
 
 // Starts a drag, if there's a piece here. Like a click, it only hurries any trades along.
 pub fn pick_up(spot: Spot) {
+  forget_bad_link()
   if @stage is not none { return skip_trades() }
   if @is_won or not hand.has_piece(@game.street(), spot) { return }
   put_down()
