@@ -45,6 +45,17 @@ test "results that can't be read are set aside, and the next win is saved" {
   expect tab.stored(:local, "results.unread") == damaged
 }
 
+test "one entry that can't be read hides no other, and the next win sets the old text aside" {
+  damaged = `{"fewest_moves":{"street-1":1,"street-2":4,"street-3":"x"}}`
+  tab = open_with("results", damaged)
+  expect tab.address() == "/#street-3"
+  expect signs(tab) == ["par 1 · best 1", "par 1 · best 4", "par 1", "par 1", "par 2"]
+  tab.click(fence(1, 2))
+  tab.reload()
+  expect signs(tab) == ["par 1 · best 1", "par 1 · best 4", "par 1 · best 1", "par 1", "par 2"]
+  expect tab.stored(:local, "results.unread") == damaged
+}
+
 test "a result under par can't be real, so it earns nothing and a real win replaces it" {
   tab = open_with(
     "results",
