@@ -221,3 +221,82 @@ test "a win on a street of the day is saved under its date, and one on a surpris
   tab.click(fence(1, 2))
   expect tab.stored(:local, "results") == `{"fewest_moves":{"day-2027-01-09":3}}`
 }
+
+type Damage = text | digits | null | fraction | huge | flag | list | object | half_a_pair | deep
+type Moves = Int where -1 <= it <= 6
+type Value = count(Moves) | damaged(Damage)
+type Number = Int where 1 <= it <= 5
+data Entry { street: Number, value: Value }
+type Entries = List<Entry> where it.size <= 8
+
+fn Value.written(self) -> Text {
+  match self {
+    :count(moves) => "{moves}"
+    :damaged(:text) => `"x"`
+    :damaged(:digits) => `"2"`
+    :damaged(:null) => "null"
+    :damaged(:fraction) => "2.5"
+    :damaged(:huge) => "9".repeat(30)
+    :damaged(:flag) => "true"
+    :damaged(:list) => "[2]"
+    :damaged(:object) => `{"street-1":2}`
+    :damaged(:half_a_pair) => `"\ud800"`
+    :damaged(:deep) => "[".repeat(300) + "]".repeat(300)
+  }
+}
+
+fn signs_for(entries: [Entry]) -> List<Text> {
+  List.filled_by(5, i => {
+    par = if i == 4 { 2 } else { 1 }
+    good = entries.filter_map(it => match it.value {
+      :count(moves) if it.street == i + 1 and moves >= par => some(Int(moves))
+      else => none
+    })
+
+    if good.min() is some(best) { "par {par} · best {best}" } else { "par {par}" }
+  })
+}
+
+// A street may have several entries, as it could in text that was edited by hand.
+fn expect_good_entries_to_last(entries: [Entry]) {
+  written = entries.map(it => "\"street-{it.street}\":{it.value.written()}")
+  saved = `{"fewest_moves":{` + written.join(",") + "}}"
+  tab = open_with("results", saved, "/#street-1")
+  expect signs(tab) == signs_for(entries)
+  swap(tab, 0, 3)
+  tab.reload()
+  expect signs(tab) == signs_for(entries + [Entry { street: 1, value: :count(1) }])
+  if entries.any(it => it.value is :damaged(_)) {
+    expect tab.stored(:local, "results.unread") == saved
+  }
+}
+
+test "whatever the other entries hold, a good result is shown and outlasts a save" (
+  entries: Entries,
+) {
+  set_time_limit(120s)
+  expect_good_entries_to_last(entries)
+}
+
+test "a good result outlasts every kind of damage, even under its own street's name" {
+  damaged = Damage.all.map(it => Entry { street: 2, value: :damaged(it) })
+  counts = [5, 2, 1, 3].map(moves => Entry { street: 5, value: :count(moves) })
+  expect_good_entries_to_last(damaged + [Entry { street: 2, value: :count(4) }] + damaged + counts)
+}
+
+test "damage that comes while the page is open, heard or not, costs no other result" {
+  damaged = `{"fewest_moves":{"street-3":null,"street-2":4}}`
+  tab = open_with("results", "\{}")
+  tab.store(:local, "results", damaged, is_heard: each(true, false))
+  if each(false, true) {
+    tab.set_storage_full(true)
+    swap(tab, 0, 3)
+    expect tab.stored(:local, "results") == damaged
+    tab.set_storage_full(false)
+    tab.press("r")
+  }
+
+  swap(tab, 0, 3)
+  expect tab.stored(:local, "results") == `{"fewest_moves":{"street-2":4,"street-1":1}}`
+  expect tab.stored(:local, "results.unread") == damaged
+}
