@@ -10,9 +10,32 @@ import ./village
 data Results { fewest_moves: Map<Text, Int> = Map() }
 Results is Json
 
+// The entries that can be read, or none if the text doesn't hold results at all.
+fn readable_part(text: Str) -> Results? {
+  options = json.Options { allow_duplicates: true, keep_deeper_raw: true }
+  document = json.parse_with(text, options) catch _ { return none }
+  var found = Results {}
+  for entry in try document.at("fewest_moves").as_object() {
+    moves = entry.value.as_int() else continue
+    found.fewest_moves[entry.name] = match found.fewest_moves.get(entry.name) {
+      some(earlier) => better(entry.name, earlier, moves)
+      none => moves
+    }
+  }
+
+  found
+}
+
+// Of two entries for one street, the lower may be under par.
+fn better(slug: Str, earlier: Int, later: Int) -> Int {
+  par = address.parse(slug)?.puzzle().par() else return earlier
+  best_after(earlier, believable(later, par) else return earlier, par)
+}
+
 // A slot whose save has failed stops hearing other tabs, and its `change` may then fail for good.
-// So one slot only reads, and always has what's stored, and another only writes.
-live reader = storage.slot("results", Results {})
+// So one slot only reads, and always has what's stored, and another only writes. The writer can't
+// read text with even one bad entry, which is what makes it set that text aside.
+live reader = storage.slot("results", Results {}, from_text: readable_part)
 live writer = storage.slot("results", Results {})
 
 data Score { slug: Text, moves: Int, par: Int }
