@@ -133,6 +133,15 @@ pub fn Game.undo(edit self) {
   _ = @turns.pop()
 }
 
+// The game as it was after this many turns.
+pub fn Game.up_to(self, turns: Size) -> Game {
+  require turns <= @turns.size
+  claim identical(result.start, @start) and identical(result.turns[..], @turns[..turns])
+  claim identical(result.street(), @street_before(turns))
+
+  Game { start: @start, turns: @turns[..turns].list() }
+}
+
 // The same households with the same ornaments among them, and as many hedges.
 pub spec fn has_same_pieces(before: Street, after: Street) -> Bool {
   identical(after.rankings, before.rankings)
