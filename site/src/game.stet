@@ -124,15 +124,6 @@ pub fn Game.play(edit self, move: Move) -> Bool {
   true
 }
 
-// Takes back the last move, and all the trades that it set off.
-pub fn Game.undo(edit self) {
-  claim identical(@start, old @start)
-  claim identical(@turns[..], (old @turns)[..max(old @turns.size - 1, 0)])
-  claim identical(@street(), (old self).street_before(@turns.size))
-
-  _ = @turns.pop()
-}
-
 // The game as it was after this many turns.
 pub fn Game.up_to(self, turns: Size) -> Game {
   require turns <= @turns.size

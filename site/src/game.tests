@@ -20,7 +20,7 @@ test "a game that's won takes no more moves until it's undone" {
   var game = Game(held_back_by_a_hedge())
   expect game.play(open_the_view)
   expect not game.play(:swap(0, 1))
-  game.undo()
+  game = game.up_to(0)
   expect game == Game(held_back_by_a_hedge())
   expect game.play(:swap(0, 1))
 }
@@ -46,7 +46,7 @@ test "every stage of a random game is as the plain model says" {
     var model = copy history[history.size - 1]
     expect Model.of(game.street()) == model and game.is_won() == model.is_at_peace()
     if history.size > 1 and (game.is_won() or rng.chance(0.2)) {
-      game.undo()
+      game = game.up_to(game.turns.size - 1)
       _ = history.pop()
     } else if not game.is_won() {
       move = rng.sample(model.moves(), 1)[0]

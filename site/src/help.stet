@@ -27,6 +27,10 @@ pub view Help(on.close) {
         "If the pointing goes round in a closed ring, everyone on it gets what they pointed at. Then they all look again."
       </li>
       <li>
+        <strong>"You can step through the scenes. "</strong>
+        "Each move and each round of trades is a scene. Back and Forward go one scene and stay there. Undo and Redo go to the nearest one where no ring is waiting, and Skip to the end of the trades. A new move drops the later scenes, and Start over forgets them all."
+      </li>
+      <li>
         <strong>"You win when nobody is green. "</strong>
         "Par is the fewest moves that can do it, and earns gold. Up to {silver_margin} more earn silver. Hints and Undo are free."
       </li>

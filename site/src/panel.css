@@ -39,25 +39,63 @@
 }
 
 .toolbar {
-  display: flex;
+  display: grid;
+  grid-template: "line skip number buttons" minmax(3.2rem, auto) / minmax(0, 1fr) auto auto auto;
   align-items: center;
-  gap: 0.4rem 1rem;
-  min-height: 4.25rem;
   padding: 0.5rem 1.25rem;
   border-top: 2px solid var(--ink);
   background: var(--paper);
 }
 
 .prompt {
+  grid-area: line;
   margin: 0;
   font-weight: 600;
   line-height: 1.3;
 }
 
+.skip { grid-area: skip; }
+
+.scene-number {
+  grid-area: number;
+  margin: 0 0.75rem;
+  font-size: 0.85rem;
+  font-variant-numeric: tabular-nums;
+  white-space: nowrap;
+}
+
+/* No button moves when Hint gives way to Next street, so a run of clicks stays on its step. */
 .buttons {
-  display: flex;
-  gap: 0.5rem;
-  margin-left: auto;
+  grid-area: buttons;
+  display: grid;
+  grid-template-columns: repeat(4, minmax(0, 1fr)) repeat(2, minmax(0, 1.3fr));
+  gap: 0.25rem;
+  width: 24rem;
+}
+
+.skip,
+.buttons > :global(*) {
+  flex-direction: column;
+  gap: 0.1rem;
+  height: 2.75rem;
+  min-height: 0;
+  padding: 0;
+  font-size: 0.75rem;
+  line-height: 1.1;
+  touch-action: manipulation;
+}
+
+.skip { width: 2.75rem; }
+
+/* With no room for one row, the buttons go under the line. */
+@media (56rem < width <= 76rem), (max-width: 44rem) {
+  .toolbar {
+    grid-template:
+      "line line line" minmax(3rem, auto)
+      "number skip buttons" auto / minmax(0, 1fr) 3rem auto;
+  }
+
+  .scene-number { margin: 0; }
 }
 
 .gossip {
@@ -109,20 +147,17 @@
     position: sticky;
     bottom: 0;
     order: 2;
-    min-height: 0;
     padding: 0.5rem 0.9rem;
   }
 }
 
 @media (max-width: 36rem) {
-  .toolbar { flex-wrap: wrap; }
-
-  .prompt {
-    flex: 1;
-    align-content: center;
-    min-height: 2.6em;
+  .toolbar {
+    grid-template:
+      "number skip" auto
+      "line skip" minmax(3rem, auto)
+      "buttons buttons" auto / minmax(0, 1fr) auto;
   }
 
-  .buttons { width: 100%; }
-  .buttons > :global(*) { flex: 1 1 auto; padding-inline: 0.5rem; }
+  .buttons { width: auto; }
 }

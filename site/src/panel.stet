@@ -3,6 +3,7 @@ import icons { Icon }
 import ./gossip
 import ./prompt
 import ./session
+import ./timeline { Step }
 import ./victory { NextStreet, Verdict }
 
 pub view Heading() {
@@ -30,7 +31,7 @@ pub view Tally() {
 }
 
 pub view Gossip() {
-  live stories = gossip.stories(session.game, session.residents, session.stage)
+  live stories = gossip.stories(session.timeline.so_far(), session.residents, session.timeline.stage())
 
   <section class="gossip">
     <h3>"Heard over the fence"</h3>
@@ -55,23 +56,33 @@ pub view Toolbar() {
     <div role="status" class="prompt">
       if session.is_won and session.notice is none { <Verdict/> } else { {prompt.text()} }
     </div>
-    if session.stage is not none {
-      <button class="ghost" on.click={session.skip_trades()}>
+    if session.is_ring_waiting {
+      <button class="ghost skip" on.click={session.skip_trades()}>
         <Icon name={icons.fast_forward}/>"Skip"
       </button>
     }
+    <p id="scene" class="scene-number">
+      "Scene {session.timeline.scene_number()} of {session.timeline.scene_count()}"
+    </p>
     <div class="buttons">
+      <StepButton step={:undo}><Icon name={icons.undo_2}/>"Undo"</StepButton>
+      <StepButton step={:back}><Icon name={icons.chevron_left}/>"Back"</StepButton>
+      <StepButton step={:forward}><Icon name={icons.chevron_right}/>"Forward"</StepButton>
+      <StepButton step={:redo}><Icon name={icons.redo_2}/>"Redo"</StepButton>
       if session.is_won {
         <NextStreet/>
       } else {
         <button on.click={session.ask_for_hint()}><Icon name={icons.lightbulb}/>"Hint"</button>
       }
-      <button disabled={session.moves == 0} on.click={session.undo()}>
-        <Icon name={icons.undo_2}/>"Undo"
-      </button>
-      <button disabled={session.moves == 0} on.click={session.start_over()}>
+      <button disabled={session.timeline.scene_count() == 1} on.click={session.start_over()}>
         <Icon name={icons.rotate_ccw}/>"Start over"
       </button>
     </div>
   </div>
+}
+
+view StepButton(step: Step, children: view()) {
+  <button disabled={not session.timeline.can_step(step)} on.click={session.take_step(step)}>
+    children()
+  </button>
 }

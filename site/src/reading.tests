@@ -1,5 +1,5 @@
 // Reads the picture of the street back, for page tests.
-import test_tabs { BrowserTab, css }
+import test_tabs { BrowserTab, css, open_blank_tab }
 import ./ornament { Ornament }
 
 // The ornaments in a house's ranking that are marked with this feeling.
@@ -50,4 +50,33 @@ pub fn fence(low: Int, high: Int) -> Text { css("#fence-{low}-{high}") }
 pub fn swap(tab: BrowserTab, a: Int, b: Int) {
   tab.click(garden(a))
   tab.click(garden(b))
+}
+
+// Such as "3 of 5".
+pub fn scene(tab: BrowserTab) -> Text {
+  tab.texts(css("#scene")).join("").strip_prefix("Scene ") else panic("no scene is named")
+}
+
+pub fn verdict(tab: BrowserTab) -> Text { tab.texts(css(".verdict p")).join("") }
+
+// Swaps two ornaments wherever they are, and leaves any trades running.
+pub fn exchange(tab: BrowserTab, a: Ornament, b: Ornament) {
+  has = gardens(tab)
+  swap(tab, has.find(a) else panic("it isn't there"), has.find(b) else panic("it isn't there"))
+}
+
+// A chime would move the test to Chromium, which is slower.
+pub fn open_quietly(address: Str) -> BrowserTab {
+  tab = open_blank_tab()
+  tab.store(:local, "sound", "false")
+  tab.visit(address)
+  tab
+}
+
+// What the map says under a street's name, after its size.
+pub fn sign(tab: BrowserTab, slug: Str) -> Text {
+  tab.click("Streets")
+  line = tab.texts(css("a[href='#{slug}'] small")).join("")
+  tab.click("Close")
+  line.cut_text("houses · ").1 else panic("the sign gives no size")
 }

@@ -8,6 +8,7 @@ import ./hints { Hint }
 import ./progress
 import ./sound
 import ./street { Move }
+import ./timeline { Step, Timeline }
 
 // Long enough for the ornaments to land, and for the next ring to be seen before it trades.
 const stage_time = 1700ms
@@ -17,34 +18,25 @@ pub type Notice = no_hedge | no_street
 
 pub var location = address.parse(router.fragment()) else progress.first_unwon()
 pub var puzzle = @location.puzzle()
-pub var game = Game(@puzzle.street)
 
-// The game has a move's outcome at once. This is how much of it has been shown, while there's more.
-pub var stage: Size? = none
+// A move's scenes are all there at once, and are then shown one by one.
+pub var timeline = Timeline(Game(@puzzle.street))
 pub var held: Spot? = none
 pub var notice: Notice? = none
 pub var hint: Hint? = none
 
 pub live residents = cast.of_street(@puzzle.name, @puzzle.street.size())
 
-pub live shown = if @stage is some(index) and @game.turns.last() is some(turn) {
-  turn.cascade.stages[index]
-} else {
-  @game.street()
-}
+pub live shown = @timeline.street()
+pub live moves = @timeline.moves
+pub live is_ring_waiting = not @timeline.is_settled()
+pub live is_won = @timeline.is_won()
 
-pub live moves = @game.turns.size
-pub live is_won = @stage is none and @game.is_won()
+// The game is always the puzzle's own, and what's in hand or hinted at belongs to the scene shown.
+tested claim @timeline.game.street_before(0) == @puzzle.street
+tested claim if @held is some(spot) { not @is_ring_waiting and hand.has_piece(@shown, spot) }
 
-// What's in hand, hinted at or being shown always belongs to the game that's being played.
-tested claim @game.street_before(0) == @puzzle.street
-
-tested claim if @stage is some(index) {
-  @game.turns.last() is some(turn) and index < turn.cascade.stages.size - 1
-}
-
-tested claim if @held is some(spot) { @stage is none and hand.has_piece(@game.street(), spot) }
-tested claim if @hint is some(:suggestion(move, _)) { @game.street().allows(move) }
+tested claim if @hint is some(:suggestion(move, _)) { not @is_ring_waiting and @shown.allows(move) }
 
 task follow_address {
   restart on router.fragment()
@@ -86,9 +78,9 @@ pub fn choose(spot: Spot) {
   forget_bad_link()
 
   // The player picked this on a street that's about to change, so it only hurries the trades along.
-  if @stage is not none { return skip_trades() }
+  if @is_ring_waiting { return skip_trades() }
   if @is_won { return }
-  response = hand.respond(@game.street(), @held, spot)
+  response = hand.respond(@shown, @held, spot)
   put_down()
   match response {
     :pick_up => @held = spot
@@ -101,15 +93,15 @@ pub fn choose(spot: Spot) {
 // Starts a drag, if there's a piece here. Like a click, it only hurries any trades along.
 pub fn pick_up(spot: Spot) {
   forget_bad_link()
-  if @stage is not none { return skip_trades() }
-  if @is_won or not hand.has_piece(@game.street(), spot) { return }
+  if @is_ring_waiting { return skip_trades() }
+  if @is_won or not hand.has_piece(@shown, spot) { return }
   put_down()
   @held = spot
 }
 
 // Ends a drag. Unless the drop makes a move, the piece goes back where it was.
 pub fn drop_on(spot: Spot?) {
-  response = spot.map(it => hand.respond(@game.street(), @held, it))
+  response = spot.map(it => hand.respond(@shown, @held, it))
   put_down()
   if response is some(:play(move)) { play(move) }
 }
@@ -120,54 +112,57 @@ pub fn put_down() {
 }
 
 fn play(move: Move) {
-  if not @game.play(move) { return }
+  if not @timeline.play(move) { return }
   @hint = none
   sound.play(:move)
-  if @game.is_won() { progress.record(@location, @game, @puzzle.par()) }
-  show_trades(@game.turns[@moves - 1].cascade.stages.size - 1)
+  if @timeline.game.is_won() { progress.record(@location, @timeline.game, @puzzle.par()) }
+  show_trades()
 }
 
-action show_trades(rounds: Size) {
+action show_trades() {
   restart if running
 
-  for round in 0..rounds {
-    @stage = round
+  while @is_ring_waiting {
     await sleep(stage_time)
     sound.play(:trade(@shown.traders().size))
+    @timeline.step(:forward)
   }
 
-  @stage = none
+  celebrate()
 }
 
-task celebrate {
-  run while @is_won
-
-  sound.play(:win)
+fn celebrate() {
+  if @is_won { sound.play(:win) }
 }
 
+// Goes to the end of this move's trades, whether they're running or were stepped into.
 pub fn skip_trades() {
+  if not @is_ring_waiting { return }
   show_trades.stop()
-  @stage = none
+  @timeline.step(:redo)
+  celebrate()
 }
 
 pub fn ask_for_hint() {
-  settle_down()
-  if not @game.is_won() { @hint = hints.for_game(@puzzle, @game) }
+  skip_trades()
+  leave_scene()
+  if not @is_won { @hint = hints.for_game(@puzzle, @timeline.so_far()) }
 }
 
-pub fn undo() {
-  settle_down()
-  @game.undo()
+pub fn take_step(step: Step) {
+  if not @timeline.can_step(step) { return forget_bad_link() }
+  leave_scene()
+  @timeline.step(step)
 }
 
 pub fn start_over() {
-  settle_down()
-  @game = Game(@puzzle.street)
+  leave_scene()
+  @timeline = Timeline(Game(@puzzle.street))
 }
 
 // Drops everything that belongs to the street as it's shown now.
-fn settle_down() {
+fn leave_scene() {
   put_down()
-  skip_trades()
+  show_trades.stop()
   @hint = none
 }

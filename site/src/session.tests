@@ -1,5 +1,8 @@
 import test_tabs { BrowserTab, css, open_tab, wait }
-import ./reading { arrows, fence, figure, garden, gardens, prompt, swap }
+import ./reading {
+  arrows, exchange, fence, figure, garden, gardens, open_quietly, prompt, scene, sign, swap,
+  verdict,
+}
 
 with test_tabs
 
@@ -102,4 +105,147 @@ test "trades that were skipped don't play again" {
   tab.click("Skip")
   wait(1800ms)
   expect gardens(tab) == [:gnome, :duck, :flamingo, :fountain] and not tab.is_visible("Skip")
+}
+
+fn tally(tab: BrowserTab) -> (Text, Int, Int) {
+  (scene(tab), figure(tab, "moves"), figure(tab, "green"))
+}
+
+test "Back and Forward go through a win's trades a scene at a time" {
+  tab = open_tab("/#street-8")
+  exchange(tab, :globe, :duck)
+  wait(10s)
+  expect scene(tab) == "5 of 5" and verdict(tab).contains("Gold.")
+  tab.click("Back")
+  for _ in 0..2 {
+    expect tally(tab) == ("4 of 5", 1, 2) and verdict(tab) == ""
+    [(a, b), back] = arrows(tab, ".on-ring") else panic("there isn't one ring of two")
+    expect back == (b, a) and (gardens(tab)[a], gardens(tab)[b]) == (:globe, :fountain)
+    expect prompt(tab) == "A ring has closed! Dr. Rao and Major Tubb trade."
+    wait(10s)
+  }
+
+  for expected in [("3 of 5", 1, 6), ("2 of 5", 1, 6), ("1 of 5", 0, 5)] {
+    tab.click("Back")
+    expect tally(tab) == expected
+  }
+
+  expect tab.is_disabled("Back") and tab.is_disabled("Undo")
+  for _ in 0..4 { tab.press("right") }
+  expect verdict(tab).contains("Gold.") and tab.is_disabled("Forward") and tab.is_disabled("Redo")
+}
+
+test "Back stops a winning move's trades, though its result is saved" {
+  tab = open_quietly("/#street-13")
+  exchange(tab, :globe, :duck)
+  wait(10s)
+  first_story = remarks(tab)
+  exchange(tab, :gnome, :toadstool)
+  tab.click("Back")
+  wait(10s)
+  expect tally(tab) == ("3 of 6", 1, 5) and remarks(tab) == first_story
+  expect sign(tab, "street-13") == "par 2 · best 2"
+  tab.click("Forward")
+  wait(10s)
+  expect tally(tab) == ("4 of 6", 2, 8)
+  expect prompt(tab) == "2 rings have closed, and they all trade at once!"
+  tab.click(garden(0))
+  expect scene(tab) == "6 of 6" and verdict(tab) != "" and tab.count(css(".held")) == 0
+}
+
+test "a hint or a pick drops no scene, and a move drops all the later ones" {
+  tab = open_quietly("/#street-5")
+  exchange(tab, :flamingo, :gnome)
+  wait(10s)
+  tab.click("Fence between Ms. Abara and Mr. Obi")
+  expect scene(tab) == "4 of 4" and verdict(tab).contains("Gold.")
+  for (button, expected) in [("Undo", "3 of 4"), ("Undo", "1 of 4"), ("Redo", "3 of 4")] {
+    tab.click(button)
+    expect scene(tab) == expected
+  }
+
+  tab.click("Hint")
+  expect prompt(tab).starts_with("Peace is 1 move away.")
+  exchange(tab, :duck, :duck)
+  expect scene(tab) == "3 of 4"
+  exchange(tab, :duck, :flamingo)
+  expect tally(tab) == ("4 of 4", 2, 2) and tab.count(css(".hedge")) == 0
+  expect tab.is_disabled("Forward") and tab.is_disabled("Redo")
+  expect sign(tab, "street-5") == "par 2 · best 2"
+}
+
+// Two moves on street 13, with one round of trades and then two.
+fn win_avalanche() -> BrowserTab {
+  tab = open_quietly("/#street-13")
+  exchange(tab, :globe, :duck)
+  wait(10s)
+  exchange(tab, :gnome, :toadstool)
+  tab
+}
+
+test "each step counts from the scene that the trades have reached, and stays where it lands" {
+  (key, expected) = each(("left", "4 of 6"), ("right", "6 of 6"), ("u", "3 of 6"), ("y", "6 of 6"))
+  tab = win_avalanche()
+  wait(1800ms)
+  expect scene(tab) == "5 of 6"
+  tab.press(key)
+  wait(10s)
+  expect scene(tab) == expected
+}
+
+test "a scene that's stepped to shows all that it did as it was played" {
+  tab = open_quietly("/#street-8")
+  exchange(tab, :globe, :duck)
+  var played = List<Text>()
+  for _ in 0..4 {
+    played.push(tab.screen())
+    wait(1710ms)
+  }
+
+  for screen in played.reversed() {
+    expect tab.screen() == screen
+    tab.press("left")
+  }
+}
+
+test "at a ring that's stepped to, a press, Skip, Escape or Hint goes to the end of its own trades" {
+  tab = win_avalanche()
+  for _ in 0..2 { tab.press("left") }
+  expect scene(tab) == "2 of 6"
+  control = each(garden(1), "Skip", "escape", "Hint")
+  if control == "escape" { tab.press(control) } else { tab.click(control) }
+  wait(10s)
+  expect scene(tab) == "3 of 6" and tab.count(css(".held")) == 0
+  expect prompt(tab).starts_with("Peace is 1 move away.") == (control == "Hint")
+}
+
+test "a step clears the hand and the hint, unless it has nowhere to go" {
+  (key, is_at_opening) = (each("left", "right", "u", "y"), each(true, false))
+  tab = open_quietly("/#street-1")
+  swap(tab, 1, 3)
+  if is_at_opening { tab.press("u") }
+  tab.click("Hint")
+  tab.click(garden(2))
+  tab.press(key)
+  is_stuck = is_at_opening == (key == "left" or key == "u")
+  expect (tab.count(css(".held")) > 0) == is_stuck and (tab.count(css(".hinted")) > 0) == is_stuck
+}
+
+test "Start over forgets the later scenes, even from the opening" {
+  tab = win_avalanche()
+  for _ in 0..2 { tab.click("Undo") }
+  expect scene(tab) == "1 of 6"
+  tab.click("Start over")
+  expect scene(tab) == "1 of 1"
+  for button in ["Back", "Forward", "Undo", "Redo", "Start over"] { expect tab.is_disabled(button) }
+}
+
+test "the steps' buttons stay put from scene to scene" {
+  tab = win_avalanche()
+  tab.resize(each(1280, 1000, 700, 390), 800)
+  place = tab.bounding_box("Forward")
+  for _ in 0..2 {
+    tab.click("Forward")
+    expect tab.bounding_box("Forward") == place
+  }
 }

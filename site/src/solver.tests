@@ -24,7 +24,7 @@ fn can_win_within(edit game: Game, limit: Int) -> Bool {
   for move in imaginable_moves(game.street().size()) {
     if not game.play(move) { continue }
     can_win = can_win_within(edit game, limit - 1)
-    game.undo()
+    game = game.up_to(game.turns.size - 1)
     if can_win { return true }
   }
 

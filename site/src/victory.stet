@@ -29,7 +29,7 @@ pub view NextStreet() {
 
   if session.location.next() is some(next) {
     <a class="button primary" href="#{next.slug()}" autofocus on.keydown={ignore_repeat(event)}>
-      "Next street"<Icon name={icons.arrow_right}/>
+      <Icon name={icons.arrow_right}/>"Next street"
     </a>
   } else {
     <button

@@ -1,12 +1,10 @@
 import test_tabs { BrowserTab, css, open_tab, wait }
 import ./address
-import ./reading { fence, figure, garden, swap }
+import ./reading { fence, figure, garden, swap, verdict }
 import ./street { Move }
 import ./village
 
 with test_tabs
-
-fn verdict(tab: BrowserTab) -> Text { tab.texts(css(".verdict p")).join("") }
 
 test "a win over par earns silver, and says what gold takes" {
   tab = open_tab("/")

@@ -41,11 +41,11 @@ var pointer_at: Point? = none
 // A press has been dealt with as it was let go, and the browser may add a click to it.
 var is_click_due = false
 
-// Where the piece in hand is, while it's being dragged. Escape or Undo can take it away midway.
+// Where the piece in hand is, while it's being dragged. Escape or a step can take it away midway.
 pub live position = if session.held == @press?.spot { @pointer_at } else { none }
 
 // A press during the trades only skips them, so once they're over it has nothing left to do.
-live is_spent = @press?.is_during_trades == true and session.stage is none
+live is_spent = @press?.is_during_trades == true and not session.is_ring_waiting
 live may_scroll = @press?.may_scroll == true
 
 pub fn begin(spot: Spot, event: PointerEvent) {
@@ -56,7 +56,7 @@ pub fn begin(spot: Spot, event: PointerEvent) {
     pointer: event.id,
     origin: in_window(event),
     may_scroll: event.touch,
-    is_during_trades: session.stage is not none,
+    is_during_trades: session.is_ring_waiting,
   }
 }
 
