@@ -3,6 +3,7 @@ import icons { Icon }
 import widgets/tooltips
 import ./commands
 import ./help { Help }
+import ./kept
 import ./panel { Gossip, Heading, Tally, Toolbar }
 import ./picture/board { Board }
 import ./picture/layout { Shape }
@@ -13,8 +14,9 @@ import ./sound
 import ./street_map { StreetMap }
 import ./victory { Petals }
 
-// Nothing goes around `progress.record`, which takes only a game that's won.
-claim never uses Storage.set except [progress.record, sound.toggle]
+// Nothing goes around `progress.record`, which takes only a game that's won, or `kept.write`, which
+// can't reach a result.
+claim never uses Storage.set except [progress.record, kept.write, sound.toggle]
 
 // app.css stacks the page in one column at the same width.
 fn shape_for_window() -> Shape {

@@ -3,9 +3,11 @@
 //
 //     |  0  |  2  |  4  |
 //        |  1  |  3  |  5  |
+import json { Json }
 
 // The fence between two gardens. It's a side fence if they're in the same row.
 pub data Fence { low: Size, high: Size } where low < high <= low + 2
+pub Fence is Json
 
 pub fn are_neighbors(a: Size, b: Size) -> Bool { a != b and -2 <= a - b <= 2 }
 

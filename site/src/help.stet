@@ -2,6 +2,7 @@
 import widgets/dialog
 import widgets/shortcuts
 import ./commands
+import ./kept
 import ./ornament { Ornament }
 import ./outlook { Feeling }
 import ./picture/house { Choice }
@@ -33,6 +34,10 @@ pub view Help(on.close) {
       <li>
         <strong>"You win when nobody is green. "</strong>
         "Par is the fewest moves that can do it, and earns gold. Up to {silver_margin} more earn silver. Hints and Undo are free."
+      </li>
+      <li>
+        <strong>"You can come back later. "</strong>
+        "This browser keeps your games on the last {kept.most_games} streets that you played, each at the scene where you left it."
       </li>
     </ol>
     <h3>"Each house shows its ranking, best first"</h3>

@@ -74,7 +74,7 @@ pub view Toolbar() {
       } else {
         <button on.click={session.ask_for_hint()}><Icon name={icons.lightbulb}/>"Hint"</button>
       }
-      <button disabled={session.timeline.scene_count() == 1} on.click={session.start_over()}>
+      <button disabled={not session.can_start_over} on.click={session.start_over()}>
         <Icon name={icons.rotate_ccw}/>"Start over"
       </button>
     </div>

@@ -5,9 +5,10 @@ import ./cast
 import ./game { Game }
 import ./hand { Spot }
 import ./hints { Hint }
+import ./kept
 import ./progress
 import ./sound
-import ./street { Move }
+import ./street { Move, Street }
 import ./timeline { Step, Timeline }
 
 // Long enough for the ornaments to land, and for the next ring to be seen before it trades.
@@ -20,7 +21,7 @@ pub var location = address.parse(router.fragment()) else progress.first_unwon()
 pub var puzzle = @location.puzzle()
 
 // A move's scenes are all there at once, and are then shown one by one.
-pub var timeline = Timeline(Game(@puzzle.street))
+pub var timeline = game_on(@location, @puzzle.street)
 pub var held: Spot? = none
 pub var notice: Notice? = none
 pub var hint: Hint? = none
@@ -31,6 +32,7 @@ pub live shown = @timeline.street()
 pub live moves = @timeline.moves
 pub live is_ring_waiting = not @timeline.is_settled()
 pub live is_won = @timeline.is_won()
+pub live can_start_over = @timeline.scene_count() > 1
 
 // The game is always the puzzle's own, and what's in hand or hinted at belongs to the scene shown.
 tested claim @timeline.game.street_before(0) == @puzzle.street
@@ -38,15 +40,20 @@ tested claim if @held is some(spot) { not @is_ring_waiting and hand.has_piece(@s
 
 tested claim if @hint is some(:suggestion(move, _)) { not @is_ring_waiting and @shown.allows(move) }
 
+fn game_on(address: Address, opening: Street) -> Timeline {
+  kept.reopen(address, opening) else Timeline(Game(opening))
+}
+
 task follow_address {
   restart on router.fragment()
 
   link = router.fragment()
   requested = if link.is_empty() { some(progress.first_unwon()) } else { address.parse(link) }
   if requested is some(wanted) and wanted != @location {
+    leave_scene()
     @location = wanted
     @puzzle = wanted.puzzle()
-    start_over()
+    @timeline = game_on(wanted, @puzzle.street)
     Window.scroll("html", 0, 0)
   }
 
@@ -116,6 +123,7 @@ fn play(move: Move) {
   @hint = none
   sound.play(:move)
   if @timeline.game.is_won() { progress.record(@location, @timeline.game, @puzzle.par()) }
+  kept.keep(@location, @timeline)
   show_trades()
 }
 
@@ -153,11 +161,14 @@ pub fn take_step(step: Step) {
   if not @timeline.can_step(step) { return forget_bad_link() }
   leave_scene()
   @timeline.step(step)
+  kept.keep(@location, @timeline)
 }
 
 pub fn start_over() {
   leave_scene()
+  if not @can_start_over { return }
   @timeline = Timeline(Game(@puzzle.street))
+  kept.forget(@location)
 }
 
 // Drops everything that belongs to the street as it's shown now.

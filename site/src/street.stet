@@ -1,4 +1,5 @@
 // A street at one moment: what stands in each garden, what each household can see, and who's green.
+import json { Json }
 import ./fence { Fence, are_neighbors }
 import ./ornament { Ornament, are_all_different, place_in }
 import ./rings
@@ -8,6 +9,7 @@ pub data Household { has: Ornament, ranking: List<Ornament> }
 
 // What the player can do. A hedge is raised from the spares, or shifted from another fence.
 pub type Move = swap(a: Size, b: Size) | raise(on: Fence) | shift(from: Fence, to: Fence)
+pub Move is Json
 
 pub type Street {
   // These never change, so all the streets of a game or a search share them.

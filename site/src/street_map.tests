@@ -48,6 +48,7 @@ test "the map keeps the best result, whichever came last" {
     expect tab.texts(css("a[href='#street-1'] small")) == ["4 houses · par 1 · best {best}"]
     expect tab.attribute(css(".sign .rosette"), "aria-label") == "{rosette} rosette"
     tab.click("Close")
+    tab.click("Start over")
   }
 }
 

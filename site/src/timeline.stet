@@ -45,6 +45,25 @@ pub fn Timeline.new(take game: Game, moves: Size = 0) -> Timeline {
   Timeline { game, moves, rounds_left: 0 }
 }
 
+// Plays a game again from its moves. This is none if the rules refuse one, or there are too few.
+pub fn Timeline.replay(opening: Street, moves: [Move], shown: Size) -> Timeline? {
+  claim if result is some(timeline) {
+    (if opening.is_settled() { identical(timeline.game.street_before(0), opening) })
+      and timeline.game.turns.size == moves.size
+      and (every i, move in moves { timeline.game.turns[i].move == move })
+      and timeline.moves == shown
+      and timeline.is_settled()
+  }
+
+  if shown > moves.size { return none }
+  var game = Game(opening)
+  for move in moves {
+    if not game.play(move) { return none }
+  }
+
+  Timeline(game, moves: shown)
+}
+
 pub fn Timeline.scene_count(self) -> Int {
   claim result == scenes(@game).size
 

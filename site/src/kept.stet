@@ -1,0 +1,55 @@
+// The games that the browser keeps. Each street has a key of its own, so neither another tab nor
+// damage to another street's game can touch it.
+import json { Json }
+import ./address { Address }
+import ./street { Move, Street }
+import ./timeline { Timeline }
+
+pub const most_games = 30
+const prefix = "game/"
+
+// Only the moves are kept, and the rules make the scenes again. The game that was played last has
+// the highest `order`, whatever the device's clock says.
+data KeptGame { order: Size, moves: List<Move>, moves_shown: Size }
+KeptGame is Json { is_saved = true }
+
+fn read(slug: Str) -> KeptGame? {
+  json.try_decode<KeptGame>(try Storage.get(:local, "{prefix}{slug}"))
+}
+
+// Returns false if there's no room. Nothing else here writes, so no result is ever written over.
+pub fn write(slug: Str, text: Str?) -> Bool {
+  claim before Storage.set(_, key, _) { key.starts_with("game/") }
+
+  Storage.set(:local, "{prefix}{slug}", text)
+}
+
+// The streets that have a kept game, with its order. Any that can't be read come first.
+fn oldest_first() -> List<(Text, Size)> {
+  slugs = Storage.keys(:local).filter_map(key => Text(try key.strip_prefix(prefix)))
+  slugs.map(slug => (copy slug, read(slug)?.order else 0)).sorted_by(game => game.1)
+}
+
+// This is none unless the street has a kept game that can be read, and that the rules allow.
+pub fn reopen(address: Address, opening: Street) -> Timeline? {
+  game = try read(address.slug())
+  Timeline.replay(opening, game.moves, game.moves_shown)
+}
+
+// If there's no room, whatever was kept before stays as it was.
+pub fn keep(address: Address, timeline: Timeline) {
+  slug = address.slug()
+  others = oldest_first().filter(game => game.0 != slug)
+  newest = others.last()?.1 else 0
+  game = KeptGame {
+    // Only damage can bring the order to its limit, and that mustn't stop games being kept.
+    order: Size.of(newest + 1) else newest,
+    moves: timeline.game.turns.map(turn => turn.move),
+    moves_shown: timeline.moves,
+  }
+
+  if not write(slug, json.encode(game)) { return }
+  for (oldest, _) in others[..max(others.size + 1 - most_games, 0)] { _ = write(oldest, none) }
+}
+
+pub fn forget(address: Address) { _ = write(address.slug(), none) }

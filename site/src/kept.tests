@@ -1,0 +1,199 @@
+import random
+import test_tabs { BrowserTab, open_tab, role, wait }
+import ./fence
+import ./ornament { Ornament }
+import ./reading { exchange, figure, garden, gardens, open_quietly, prompt, scene, swap, verdict }
+
+with test_tabs
+
+fn kept_streets(tab: BrowserTab) -> List<Text> {
+  tab.stored_keys(:local).filter_map(key => Text(try key.strip_prefix("game/")))
+}
+
+fn play(tab: BrowserTab, a: Ornament, b: Ornament) {
+  exchange(tab, a, b)
+  wait(10s)
+}
+
+fn move_on_lots(tab: BrowserTab, first: Int, last: Int) {
+  for lot in first..=last {
+    tab.visit("/#lot-{lot}")
+    swap(tab, 0, 1)
+  }
+}
+
+test "a street that's left at a ring reopens at the end of its trades, with its later scenes" {
+  tab = open_quietly("/#lot-42")
+  play(tab, :gnome, :cat)
+  play(tab, :windmill, :fountain)
+  for _ in 0..3 { tab.click("Back") }
+  expect scene(tab) == "2 of 5"
+  tab.visit("/#street-1")
+  tab.visit("/#lot-42")
+  for _ in 0..2 {
+    expect scene(tab) == "3 of 5" and figure(tab, "moves") == 1 and figure(tab, "green") == 4
+    expect (tab.attribute("Major Tubb's garden", "aria-description") else "").starts_with(
+      "Has the gnome."
+    )
+    tab.reload()
+  }
+
+  tab.click("Redo")
+  expect verdict(tab).contains("Gold.")
+  for button in ["Undo", "Undo", "Start over"] { tab.click(button) }
+  expect scene(tab) == "1 of 1"
+  tab.reload()
+  expect scene(tab) == "1 of 1" and kept_streets(tab).is_empty()
+}
+
+test "after any moves and steps, a reload shows what skipping the trades would" {
+  set_time_limit(120s)
+  slug = each("street-12", "street-15", "day-2027-01-09")
+  tab = open_quietly("/#{slug}")
+  var rng = random.new(slug.size)
+  for _ in 0..25 {
+    match rng.below(4) {
+      0 => tab.press(rng.sample(["left", "right", "u", "y"], 1)[0])
+      1 => for _ in 0..2 {
+        on = rng.sample(fence.all_among(5), 1)[0]
+        tab.press_in(reading.fence(on.low, on.high), "enter")
+      }
+      else => for _ in 0..2 { tab.press_in(garden(rng.below(5)), "enter") }
+    }
+
+    tab.press("escape")
+    before = (tab.screen(), gardens(tab), reading.arrows(tab))
+    tab.reload()
+    expect (tab.screen(), gardens(tab), reading.arrows(tab)) == before
+  }
+}
+
+test "the games of the last 30 streets are kept, and opening a street doesn't count" {
+  set_time_limit(120s)
+  tab = open_quietly("/")
+  move_on_lots(tab, 1, 31)
+  tab.visit("/#lot-32")
+  tab.reload()
+  for (lot, moves) in [(1, 0), (2, 1), (31, 1)] {
+    tab.visit("/#lot-{lot}")
+    expect figure(tab, "moves") == moves
+  }
+
+  // A step makes lot 2 the newest, but a hint or a step with nowhere to go leaves lot 3 the oldest.
+  for (lot, key) in [(2, "left"), (3, "h"), (3, "right")] {
+    tab.visit("/#lot-{lot}")
+    tab.press(key)
+  }
+
+  move_on_lots(tab, 32, 32)
+  expected = List.filled_by(29, i => "lot-{i + 4}") + ["lot-2"]
+  expect kept_streets(tab) == expected.sorted()
+}
+
+test "two tabs keep each other's games, and damage to one leaves the other" {
+  (first, second) = (open_quietly("/#street-5"), open_tab("/#street-13"))
+  exchange(first, :flamingo, :gnome)
+  exchange(second, :globe, :duck)
+  third = open_tab("/")
+  for number in [5, 13] {
+    third.visit("/#street-{number}")
+    expect scene(third) == "3 of 3"
+  }
+
+  third.store(
+    :local,
+    "game/street-13",
+    `{"order":2,"moves":[{"raise":{"low":0,"high":1}}],"moves_shown":1}`,
+  )
+  for tab in [first, second, third] { tab.close() }
+  tab = open_tab("/#street-13")
+  expect scene(tab) == "1 of 1" and tab.count(role(:alert)) == 0
+  expect prompt(tab) == prompt(open_tab("/#street-13", browser: "new"))
+  tab.visit("/#street-5")
+  expect scene(tab) == "3 of 3"
+}
+
+test "on one street, no tab changes another's screen, and the last deed decides what's kept" {
+  (first, second) = (open_quietly("/#street-13"), open_tab("/#street-13"))
+  exchange(first, :globe, :duck)
+  expect scene(second) == "1 of 1"
+
+  // With nothing to start over, R forgets nothing.
+  second.press("r")
+  expect scene(open_tab("/#street-13")) == "3 of 3"
+  swap(second, 0, 1)
+  second.press("u")
+
+  // The first tab's trades run on, but that's no deed.
+  wait(10s)
+  expect scene(first) == "3 of 3" and open_tab("/#street-13").screen() == second.screen()
+  untouched = second.screen()
+  (key, kept) = each(("left", "3 of 3"), ("u", "1 of 3"), ("r", "1 of 1"))
+  first.press(key)
+  expect scene(open_tab("/#street-13")) == kept and second.screen() == untouched
+}
+
+test "a game is kept as it was first written, and a link doesn't carry it" {
+  written = `{"order":1,"moves":[{"raise":{"low":0,"high":1}},`
+    + `{"shift":[{"low":0,"high":1},{"low":0,"high":2}]},{"swap":[0,2]}],"moves_shown":3}`
+  tab = open_quietly("/#street-3")
+  for (low, high) in [(0, 1), (0, 1), (0, 2)] { tab.click(reading.fence(low, high)) }
+  swap(tab, 0, 2)
+  expect tab.stored(:local, "game/street-3") == written and tab.address() == "/#street-3"
+  expect scene(open_tab(tab.address(), browser: "friend")) == "1 of 1"
+}
+
+// Swapping houses 0 and 3 wins street 1, which has four houses and no hedge.
+test "a game that can't be read or played starts afresh, and the next move is kept" {
+  moves = each(
+    `[{"swap":[1,3]}`,
+    `[{"swap":[1,3]},{"swap":[1,1]}]`,
+    `[{"swap":[1,4]}]`,
+    `[{"swap":[-1,3]}]`,
+    `[{"swap":[1,99999999999999999999]}]`,
+    `[{"swap":[0,3]},{"swap":[1,3]}]`,
+    `[{"raise":{"low":0,"high":3}}]`,
+    `[{"shift":[{"low":0,"high":1},{"low":1,"high":2}]}]`,
+    `[{"dig":1}]`,
+    "[]",
+    "[".repeat(3000) + "]".repeat(3000),
+  )
+  tab = open_quietly("/#street-2")
+  tab.store(:local, "game/street-1", `{"order":1,"moves_shown":1,"moves":` + moves + "}")
+  tab.visit("/#street-1")
+  expect scene(tab) == "1 of 1" and gardens(tab) == [:flamingo, :gnome, :duck, :fountain]
+  expect tab.count(role(:alert)) == 0
+  expect prompt(tab) == "Pick an ornament, and then another to swap it with."
+  swap(tab, 1, 3)
+  tab.reload()
+  expect scene(tab) == "2 of 2"
+}
+
+test "damage to one game's order doesn't stop another being kept" {
+  order = each("{Size.largest()}", "{Int.max_value()}", "-1", "null")
+  tab = open_quietly("/#street-1")
+  tab.store(:local, "game/lot-1", `{"moves":[],"moves_shown":0,"order":` + order + "}")
+  swap(tab, 1, 3)
+  tab.reload()
+  expect scene(tab) == "2 of 2"
+}
+
+test "stepping to a win, or reopening one, saves no result" {
+  tab = open_quietly("/#street-2")
+  swap(tab, 0, 1)
+  tab.store(:local, "results", none)
+  tab.reload()
+  expect verdict(tab).contains("Gold.")
+  for key in ["u", "y", "left", "right", "left", "escape", "left", "h"] { tab.press(key) }
+  expect verdict(tab).contains("Gold.") and tab.stored(:local, "results") is none
+}
+
+test "with storage full, play goes on with no message, and what was kept stays" {
+  tab = open_quietly("/#street-1")
+  swap(tab, 1, 3)
+  tab.set_storage_full(true)
+  swap(tab, 1, 3)
+  expect scene(tab) == "3 of 3" and tab.count(role(:alert)) == 0
+  tab.reload()
+  expect scene(tab) == "2 of 2"
+}
