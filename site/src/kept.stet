@@ -13,15 +13,17 @@ const prefix = "game/"
 data KeptGame { order: Size, moves: List<Move>, moves_shown: Size }
 KeptGame is Json { is_saved = true }
 
+pub fn key_of(slug: Str) -> Text { "{prefix}{slug}" }
+
 fn read(slug: Str) -> KeptGame? {
-  json.try_decode<KeptGame>(try Storage.get(:local, "{prefix}{slug}"))
+  json.try_decode<KeptGame>(try Storage.get(:local, key_of(slug)))
 }
 
 // Returns false if there's no room. Nothing else here writes, so no result is ever written over.
 pub fn write(slug: Str, text: Str?) -> Bool {
   claim before Storage.set(_, key, _) { key.starts_with("game/") }
 
-  Storage.set(:local, "{prefix}{slug}", text)
+  Storage.set(:local, key_of(slug), text)
 }
 
 // The streets that have a kept game, with its order. Any that can't be read come first.
@@ -34,6 +36,11 @@ fn oldest_first() -> List<(Text, Size)> {
 pub fn reopen(address: Address, opening: Street) -> Timeline? {
   game = try read(address.slug())
   Timeline.replay(opening, game.moves, game.moves_shown)
+}
+
+pub fn is_in_progress(address: Address, opening: Street) -> Bool {
+  game = reopen(address, opening)?.game else return false
+  not game.turns.is_empty() and not game.is_won()
 }
 
 // If there's no room, whatever was kept before stays as it was.

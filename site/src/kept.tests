@@ -2,7 +2,9 @@ import random
 import test_tabs { BrowserTab, open_tab, role, wait }
 import ./fence
 import ./ornament { Ornament }
-import ./reading { exchange, figure, garden, gardens, open_quietly, prompt, scene, swap, verdict }
+import ./reading {
+  exchange, figure, garden, gardens, open_quietly, prompt, scene, sign, swap, verdict,
+}
 
 with test_tabs
 
@@ -96,6 +98,7 @@ test "two tabs keep each other's games, and damage to one leaves the other" {
   exchange(second, :globe, :duck)
   third = open_tab("/")
   for number in [5, 13] {
+    expect sign(third, "street-{number}") == "par 2 · in progress"
     third.visit("/#street-{number}")
     expect scene(third) == "3 of 3"
   }
@@ -109,6 +112,7 @@ test "two tabs keep each other's games, and damage to one leaves the other" {
   tab = open_tab("/#street-13")
   expect scene(tab) == "1 of 1" and tab.count(role(:alert)) == 0
   expect prompt(tab) == prompt(open_tab("/#street-13", browser: "new"))
+  expect sign(tab, "street-13") == "par 2"
   tab.visit("/#street-5")
   expect scene(tab) == "3 of 3"
 }

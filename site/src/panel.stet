@@ -31,7 +31,8 @@ pub view Tally() {
 }
 
 pub view Gossip() {
-  live stories = gossip.stories(session.timeline.so_far(), session.residents, session.timeline.stage())
+  live stories =
+    gossip.stories(session.timeline.so_far(), session.residents, session.timeline.stage())
 
   <section class="gossip">
     <h3>"Heard over the fence"</h3>

@@ -171,7 +171,7 @@ test "a hint or a pick drops no scene, and a move drops all the later ones" {
   exchange(tab, :duck, :flamingo)
   expect tally(tab) == ("4 of 4", 2, 2) and tab.count(css(".hedge")) == 0
   expect tab.is_disabled("Forward") and tab.is_disabled("Redo")
-  expect sign(tab, "street-5") == "par 2 · best 2"
+  expect sign(tab, "street-5") == "par 2 · best 2 · in progress"
 }
 
 // Two moves on street 13, with one round of trades and then two.

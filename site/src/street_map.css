@@ -47,4 +47,5 @@ li { margin: 0; }
 }
 
 .words strong { font: bold 1.05rem/1.2 var(--font-heading); }
+.in-progress { color: #9a4d00; font-weight: 600; white-space: nowrap; }
 .prize { height: 2.6rem; }

@@ -1,8 +1,10 @@
 // The dialog for choosing a street.
 import icons { Icon }
+import storage
 import time
 import widgets/dialog
 import ./address { Address }
+import ./kept
 import ./picture/rosette { Prize }
 import ./progress
 import ./puzzle { rosette_for }
@@ -50,6 +52,12 @@ pub view StreetMap(on.close) {
 view Sign(address: Address, on.choose, children: view()) {
   live street = address.puzzle()
   live best = progress.best(address, @street.par())
+  var is_in_progress = kept.is_in_progress(address, @street.street)
+  live other_tabs = storage.watch(kept.key_of(address.slug()), on.outside_change: look_again())
+
+  fn look_again() {
+    @is_in_progress = kept.is_in_progress(address, @street.street)
+  }
 
   <a
     class="sign"
@@ -65,6 +73,7 @@ view Sign(address: Address, on.choose, children: view()) {
       <small>
         "{@street.street.size()} houses · par {@street.par()}"
         if @best is some(moves) { " · best {moves}" }
+        if @is_in_progress { " · " <span class="in-progress">"in progress"</span> }
       </small>
     </span>
     if @best is some(moves) {

@@ -1,5 +1,5 @@
 import test_tabs { BrowserTab, css, open_blank_tab, open_tab, role, wait }
-import ./reading { figure, garden, gardens, prompt, swap }
+import ./reading { figure, garden, gardens, open_quietly, prompt, sign, swap }
 
 with test_tabs
 
@@ -58,6 +58,31 @@ test "two tabs keep each other's results" {
   second.click(reading.fence(1, 2))
   first.click("Streets")
   expect first.count(css(".sign .rosette.gold")) == 2
+}
+
+test "a street is in progress unless its game ends in a win, whichever scene it was left at" {
+  tab = open_quietly("/#street-1")
+  expect sign(tab, "street-1") == "par 1"
+  swap(tab, 1, 3)
+  tab.click("Undo")
+  expect sign(tab, "street-1") == "par 1 · in progress"
+  swap(tab, 0, 3)
+  tab.click("Undo")
+  expect sign(tab, "street-1") == "par 1 · best 1"
+  swap(tab, 1, 3)
+  expect sign(tab, "street-1") == "par 1 · best 1 · in progress"
+  tab.click("Start over")
+  expect sign(tab, "street-1") == "par 1 · best 1"
+}
+
+test "an open map hears of another tab's game, on the street of the day too" {
+  (tab, other) = (open_quietly("/"), open_tab("/#day-2027-03-01"))
+  tab.click("Streets")
+  swap(other, 0, 1)
+  expect tab.count(css(".in-progress")) == 1
+    and tab.has_text(css("a[href^='#day-']"), "in progress")
+  other.press("r")
+  expect tab.count(css(".in-progress")) == 0
 }
 
 test "the street of the day is the same in another browser, and changes the next day" {
