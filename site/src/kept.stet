@@ -60,3 +60,16 @@ pub fn keep(address: Address, timeline: Timeline) {
 }
 
 pub fn forget(address: Address) { _ = write(address.slug(), none) }
+
+// Gives up games, oldest first, until `save` succeeds. If it never does, as many as still fit are
+// put back.
+pub fn make_room(save: fn() -> Bool) {
+  var given_up = List<(Text, Text?)>()
+  for (slug, _) in oldest_first() {
+    given_up.push((slug, Storage.get(:local, key_of(slug))))
+    _ = write(slug, none)
+    if save() { return }
+  }
+
+  for (slug, text) in given_up.reversed() { _ = write(slug, text) }
+}

@@ -201,3 +201,53 @@ test "with storage full, play goes on with no message, and what was kept stays" 
   tab.reload()
   expect scene(tab) == "2 of 2"
 }
+
+// A site's keys and values share this many characters.
+const quota = 5 * 1024 * 1024
+
+fn fill_storage(tab: BrowserTab, spare: Int = 0) {
+  used = tab.stored_keys(:local).sum(key => key.size + (tab.stored(:local, key) else "").size)
+  tab.store(:local, "else", "x".repeat(quota - used - "else".size - spare))
+}
+
+test "with storage full, the oldest game gives up its room to a result" {
+  tab = open_quietly("/")
+  move_on_lots(tab, 1, 10)
+  fill_storage(tab)
+  tab.visit("/#street-1")
+  swap(tab, 0, 3)
+  expect verdict(tab).contains("Gold.") and tab.count(role(:alert)) == 0
+  expect kept_streets(tab) == List.filled_by(9, i => "lot-{i + 2}").sorted()
+  tab.reload()
+  expect sign(tab, "street-1") == "par 1 · best 1"
+}
+
+test "however little room there is, a win is saved beside the earlier results, damaged or not" {
+  set_time_limit(120s)
+  saved = each(`{"fewest_moves":{"street-2":4}}`, `{"fewest_moves":{"street-2":4,"street-3":"x"}}`)
+  tab = open_quietly("/")
+  tab.store(:local, "results", saved)
+  move_on_lots(tab, 1, 3)
+  fill_storage(tab, spare: each(0, 12, 13, 70, 100))
+  tab.visit("/#street-1")
+  for (a, b) in [(1, 3), (1, 3), (0, 3)] { swap(tab, a, b) }
+  expect tab.stored(:local, "results") == `{"fewest_moves":{"street-2":4,"street-1":3}}`
+  expect tab.count(role(:alert)) == 0 and kept_streets(tab).has("lot-3")
+  if saved.contains("x") { expect tab.stored(:local, "results.unread") == saved }
+}
+
+// The damaged text has to be set aside first, and is far larger than the games.
+test "games that can't make enough room for a result are put back, and the page says so" {
+  tab = open_quietly("/")
+  tab.store(:local, "results", "?".repeat(1000))
+  move_on_lots(tab, 1, 3)
+
+  // A slot's first save also stores a short note of Stet's own, which this leaves room for.
+  fill_storage(tab, spare: 400)
+  tab.visit("/#street-1")
+  swap(tab, 0, 3)
+  expect tab.has_text(role(:alert), "Your changes couldn't be saved on this device.")
+  expect kept_streets(tab) == ["lot-1", "lot-2", "lot-3", "street-1"]
+  tab.visit("/#lot-1")
+  expect figure(tab, "moves") == 1
+}

@@ -3,6 +3,7 @@ import json { Json }
 import storage
 import ./address { Address }
 import ./game { Game }
+import ./kept
 import ./puzzle { believable, best_after }
 import ./village
 
@@ -63,10 +64,14 @@ pub fn record(address: Address, game: Game, par: Int) {
   // The map never shows a surprise again, so its result would only take up room.
   if address is :surprise(_) { return }
   @scores.push(Score { slug: address.slug(), moves: game.turns.size, par })
+  if not save() { kept.make_room(() => save()) }
+}
 
+fn save() -> Bool {
   // A tab that was frozen hasn't heard what the others saved.
   @reader.read_again()
   @writer.set(results())
+  not @writer.has_failed
 }
 
 // Where a visit begins, unless its address names a street.

@@ -122,6 +122,8 @@ fn play(move: Move) {
   if not @timeline.play(move) { return }
   @hint = none
   sound.play(:move)
+
+  // The result goes first, so that it has the first claim on any room.
   if @timeline.game.is_won() { progress.record(@location, @timeline.game, @puzzle.par()) }
   kept.keep(@location, @timeline)
   show_trades()
