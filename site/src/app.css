@@ -47,33 +47,60 @@ nav {
   gap: 0.4rem;
 }
 
-/* In one column the page scrolls, and the gossip goes below the picture. */
-@media (max-width: 56rem) {
+/* In one column, all that's needed to play is on the first screen, and the introduction and the
+   gossip are a scroll below it. `--bars` is the height of all that's there but the picture. */
+@media (max-width: 56rem), (max-height: 30rem) {
   .page {
-    display: flex;
-    flex-direction: column;
+    --bars: 6.875rem;
+    grid-template:
+      "title tally nav" 1.125rem
+      "name tally nav" 1.625rem
+      "scene scene scene" auto
+      "toolbar toolbar toolbar" auto
+      "caption caption caption" auto
+      "intro intro intro" auto
+      "news news news" 1fr / minmax(0, 1fr) auto auto;
     height: auto;
     min-height: 100dvh;
   }
 
   .side,
+  header,
   main { display: contents; }
 
-  header {
-    flex-direction: row;
-    align-items: center;
-    justify-content: space-between;
-    padding: 0.6rem 0.9rem;
+  h1 {
+    grid-area: title;
+    align-self: end;
+    padding-left: 0.6rem;
+    font-size: 0.85rem;
+    white-space: nowrap;
   }
 
-  h1 { font-size: 1.5rem; }
-  h1 small { font-size: 0.8rem; }
+  h1 small { display: inline; font-size: 0.8rem; line-height: 1; }
 
-  .scene { border-block: 2px solid var(--ink); }
+  nav {
+    grid-area: nav;
+    align-items: center;
+    gap: 0.25rem;
+    padding-right: 0.6rem;
+  }
 
-  .news {
-    order: 1;
-    flex: 1;
-    padding: 0.9rem;
+  .scene { grid-area: scene; border-top: 2px solid var(--ink); }
+  .news { grid-area: news; padding: 0.9rem 0.6rem; }
+}
+
+/* The tally and the buttons each take a row of their own. */
+@media (max-width: 40rem), (max-width: 56rem) and (orientation: portrait) {
+  .page {
+    --bars: 12.125rem;
+    grid-template:
+      "title nav" 1.125rem
+      "name nav" 1.625rem
+      "tally tally" 1.875rem
+      "scene scene" auto
+      "toolbar toolbar" auto
+      "caption caption" auto
+      "intro intro" auto
+      "news news" 1fr / minmax(0, 1fr) auto;
   }
 }

@@ -18,9 +18,10 @@ import ./victory { Petals }
 // can't reach a result.
 claim never uses Storage.set except [progress.record, kept.write, sound.toggle]
 
-// app.css stacks the page in one column at the same width.
+// app.css stacks the page in one column at the same width and height.
 fn shape_for_window() -> Shape {
-  if Window.matches_media("(max-width: 56rem) and (orientation: portrait)") { :tall } else { :wide }
+  if Window.matches_media("(max-width: 56rem) and (orientation: portrait)") { return :tall }
+  if Window.matches_media("(max-height: 30rem)") { :low } else { :wide }
 }
 
 type Dialog = map | help

@@ -1,5 +1,9 @@
-import test_tabs { css, open_tab }
-import ./reading { arrows, fence, figure, garden, gardens, marked, prompt, ranking, swap }
+import test_tabs { BoundingBox, BrowserTab, css, open_tab }
+import ./reading {
+  arrows, fence, figure, garden, gardens, make_move, marked, open_quietly, prompt, ranking, swap,
+  verdict,
+}
+import ./village
 
 with test_tabs
 
@@ -75,6 +79,66 @@ test "on a phone the street runs down the page, and nothing spills off the side"
   expect not tab.overflows_horizontally(css("html"))
   tab.resize(1280, 800)
   expect tab.bounding_box(garden(2)).y == tab.bounding_box(garden(0)).y
+}
+
+fn overlap(a: BoundingBox, b: BoundingBox) -> Bool {
+  across = min(a.x + a.width, b.x + b.width) - max(a.x, b.x)
+  down = min(a.y + a.height, b.y + b.height) - max(a.y, b.y)
+  across > 0.5 and down > 0.5
+}
+
+fn is_inside(inner: BoundingBox, outer: BoundingBox) -> Bool {
+  inner.x >= outer.x
+    and inner.y >= outer.y
+    and inner.x + inner.width <= outer.x + outer.width
+    and inner.y + inner.height <= outer.y + outer.height
+}
+
+fn expect_all_in_view(tab: BrowserTab, window: BoundingBox) {
+  parts = tab.bounding_boxes(
+    css("h1, .heading h2, nav, .tally div, .board, #scene, .prompt, .skip, .buttons > *")
+  )
+  for i, part in parts {
+    expect is_inside(part, window) and not parts[..i].any(other => overlap(part, other))
+  }
+
+  expect not tab.overflows_horizontally(css("html"))
+  board = tab.bounding_box(css(".board"))
+  drawn = tab.bounding_boxes(css(".lawn, .wall, .roof"))
+  expect drawn.size == 3 * 8 and drawn.all(it => is_inside(it, board))
+  icons = tab.bounding_boxes(css(".choice use"))
+  expect icons.size == 8 * 8 and icons.all(it => max(it.width, it.height) >= 14.0)
+  if figure(tab, "green") == 0 {
+    expect not overlap(tab.bounding_box(css(".verdict .rosette")), board)
+  } else {
+    names = tab.bounding_boxes(css(".name"))
+    for arrow in tab.bounding_boxes(css(".arrow")) {
+      expect not names.any(name => overlap(arrow, name))
+    }
+  }
+}
+
+test "a phone shows the largest streets whole, in every scene, and with a hint" {
+  set_time_limit(120s)
+  (number, (width, height)) = (each(14, 15), each((390, 664), (844, 390)))
+  window = BoundingBox { x: 0.0, y: 0.0, width: F64(width), height: F64(height) }
+  tab = open_quietly("/#street-{number}")
+  tab.set_reduced_motion(true)
+  tab.resize(width, height)
+  picture = tab.bounding_box(css(".board"))
+  for move in village.numbered(number).solution {
+    expect_all_in_view(tab, window)
+    tab.click("Hint")
+    expect_all_in_view(tab, window)
+    make_move(tab, move)
+    while tab.is_visible("Skip") {
+      expect_all_in_view(tab, window)
+      tab.click("Forward")
+    }
+  }
+
+  expect verdict(tab).contains("Gold.") and tab.bounding_box(css(".board")) == picture
+  expect_all_in_view(tab, window)
 }
 
 test "the ornament under the pointer, or else in hand, is picked out in every ranking" {

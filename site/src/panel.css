@@ -87,8 +87,8 @@
 
 .skip { width: 2.75rem; }
 
-/* With no room for one row, the buttons go under the line. */
-@media (56rem < width <= 76rem), (max-width: 44rem) {
+/* Beside the side panel there may be no room for one row, so the buttons go under the line. */
+@media (56rem < width <= 76rem) and (height > 30rem) {
   .toolbar {
     grid-template:
       "line line line" minmax(3rem, auto)
@@ -127,37 +127,59 @@
 .trade { background: #ffeab0; }
 .envy { background: #d9f3c2; }
 
-@media (max-width: 56rem) {
-  .heading { padding: 0 0.9rem; }
-  .heading h2 { margin-bottom: 0.2rem; font-size: 1.35rem; }
-  .heading p { line-height: 1.3; }
-  .tally { padding: 0.6rem 0.9rem; }
+@media (max-width: 56rem), (max-height: 30rem) {
+  .heading { display: contents; }
+
+  .heading h2 {
+    grid-area: name;
+    margin: 0;
+    padding-left: 0.6rem;
+    overflow: hidden;
+    font-size: 1.1rem;
+    line-height: 1.3;
+    text-overflow: ellipsis;
+    white-space: nowrap;
+  }
+
+  .heading small { grid-area: caption; padding: 0.6rem 0.6rem 0; }
+  .heading p { grid-area: intro; padding: 0 0.6rem; line-height: 1.3; }
+  .tally { grid-area: tally; align-items: center; gap: 0.25rem; padding: 0 0.6rem; }
 
   .tally div {
     flex-direction: row;
     align-items: baseline;
     justify-content: center;
     gap: 0.35rem;
-    padding: 0.25rem;
+    padding: 0.2rem 0.5rem;
   }
 
-  .tally dd { font-size: 1.1rem; }
+  .tally dd { font-size: 1rem; }
 
+  /* The line has room for three rows, so that the longest doesn't push the buttons away. */
   .toolbar {
-    position: sticky;
-    bottom: 0;
-    order: 2;
-    padding: 0.5rem 0.9rem;
+    grid-area: toolbar;
+    grid-template-rows: minmax(3.25rem, auto);
+    padding: 0.25rem 0.6rem;
+    border-bottom: 2px solid var(--ink);
   }
+
+  .prompt { font-size: 0.8125rem; line-height: 1rem; }
+  .scene-number { margin: 0 0.5rem; font-size: 0.75rem; line-height: 1rem; }
+  .buttons { width: 22rem; gap: 0.2rem; }
+  .buttons > :global(*) { font-size: 0.6875rem; }
 }
 
-@media (max-width: 36rem) {
+@media (max-width: 40rem), (max-width: 56rem) and (orientation: portrait) {
+  .tally { align-items: start; }
+
   .toolbar {
     grid-template:
-      "number skip" auto
+      "number skip" 1rem
       "line skip" minmax(3rem, auto)
       "buttons buttons" auto / minmax(0, 1fr) auto;
+    padding-block: 0.125rem 0.25rem;
   }
 
+  .scene-number { margin: 0; }
   .buttons { width: auto; }
 }

@@ -1,6 +1,7 @@
 // Reads the picture of the street back, for page tests.
 import test_tabs { BrowserTab, css, open_blank_tab }
 import ./ornament { Ornament }
+import ./street { Move }
 
 // The ornaments in a house's ranking that are marked with this feeling.
 pub fn marked(tab: BrowserTab, house: Int, feeling: Str) -> List<Ornament> {
@@ -50,6 +51,18 @@ pub fn fence(low: Int, high: Int) -> Text { css("#fence-{low}-{high}") }
 pub fn swap(tab: BrowserTab, a: Int, b: Int) {
   tab.click(garden(a))
   tab.click(garden(b))
+}
+
+pub fn places_of(move: Move) -> List<Text> {
+  match move {
+    :swap(a, b) => [garden(a), garden(b)]
+    :raise(on) => [fence(on.low, on.high)]
+    :shift(from, to) => [fence(from.low, from.high), fence(to.low, to.high)]
+  }
+}
+
+pub fn make_move(tab: BrowserTab, move: Move) {
+  for place in places_of(move) { tab.click(place) }
 }
 
 // Such as "3 of 5".

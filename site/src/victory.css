@@ -44,6 +44,9 @@
   to { top: 100%; translate: 4rem 0; rotate: 600deg; }
 }
 
-@media (max-width: 56rem) {
-  .prize { height: 3.6rem; margin-top: -1.2rem; }
+/* On a phone there's no room to spare over the edge. */
+@media (max-width: 56rem), (max-height: 30rem) {
+  .verdict { gap: 0.5rem; }
+  .verdict strong { font-size: 1.05rem; line-height: 1.1; }
+  .prize { height: 2.75rem; margin-top: 0; }
 }

@@ -1,6 +1,6 @@
 import test_tabs { BrowserTab, css, open_tab, wait }
 import ./address
-import ./reading { fence, figure, garden, swap, verdict }
+import ./reading { figure, garden, make_move, places_of, swap, verdict }
 import ./street { Move }
 import ./village
 
@@ -34,16 +34,8 @@ test "the Enter that skips the last trades doesn't also press Surprise me" {
   expect verdict(tab) == "Peace in 2 moves! Gold. It can't be done in fewer."
 }
 
-fn places_of(move: Move) -> List<Text> {
-  match move {
-    :swap(a, b) => [garden(a), garden(b)]
-    :raise(on) => [fence(on.low, on.high)]
-    :shift(from, to) => [fence(from.low, from.high), fence(to.low, to.high)]
-  }
-}
-
 fn make(tab: BrowserTab, move: Move) {
-  for place in places_of(move) { tab.click(place) }
+  make_move(tab, move)
   wait(20s)
 }
 

@@ -18,8 +18,7 @@
 .hedge { transition: translate 150ms, opacity 150ms; }
 .hedge.held { translate: 0 -7px; opacity: 0.6; }
 
-@media (max-width: 56rem) {
-  .board { height: auto; }
-  .board.wide { max-height: calc(100dvh - 3.5rem); }
-  .board.tall { max-height: max(52rem, 78dvh); }
+/* The picture takes no more of a phone's first screen than the bars leave. */
+@media (max-width: 56rem), (max-height: 30rem) {
+  .board { height: auto; max-height: max(100svh - var(--bars), 12rem); }
 }

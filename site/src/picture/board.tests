@@ -99,7 +99,8 @@ fn is_in_garden(tab: BrowserTab, selector: Str, house: Int) -> Bool {
 test "ornaments, neighbors and arrowheads are drawn in the right gardens" {
   tab = open_tab("/#street-14")
   tab.set_reduced_motion(true)
-  tab.resize(each(1280, 390), 800)
+  (width, height) = each((1280, 800), (390, 800), (844, 390))
+  tab.resize(width, height)
   for house in 0..8 {
     expect is_in_garden(tab, ".piece[data-garden='{house}']", house)
     expect is_in_garden(tab, ".neighbor[data-house='{house}']", house)
@@ -126,16 +127,16 @@ test "a hedge is drawn between the two gardens that it divides" {
   }
 }
 
-test "a ranking reads from left to right, or from top to bottom on a phone" {
+test "a ranking reads from left to right, and on a phone goes on in the next row" {
   tab = open_tab("/")
   tab.set_reduced_motion(true)
   expect tab.texts(css("#house-1 .place")) == ["1st", "2nd", "3rd", "4th"]
   across = tab.bounding_boxes(css("#house-1 .choice rect"))
   tab.resize(390, 800)
   down = tab.bounding_boxes(css("#house-1 .choice rect"))
-  for i in 1..4 {
-    expect across[i - 1].x < across[i].x and down[i - 1].y < down[i].y
-  }
+  for i in 1..4 { expect across[i - 1].x < across[i].x }
+  expect down[0].x < down[1].x and down[1].y < down[2].y and down[2].x < down[3].x
+  expect tab.texts(css("#house-1 .in-corner")) == ["1", "2", "3", "4"]
 }
 
 test "each ornament is drawn with its own picture" {

@@ -20,10 +20,11 @@ test "a press on the end of a hedge picks it up, and doesn't raise a spare besid
 // Street 9 has two spares, so a press that strays on to a bare fence would raise the second.
 test "any hedge is picked up by a press at either end, on either side" {
   set_time_limit(120s)
-  (shape, width) = each((Shape.wide, 1280), (Shape.tall, 390))
+  (shape, width, height) =
+    each((Shape.wide, 1280, 1400), (Shape.low, 844, 390), (Shape.tall, 390, 1400))
   tab = open_tab("/#street-9")
   tab.click("Turn sound off")
-  tab.resize(width, 1400)
+  tab.resize(width, height)
   for between in fence.all_among(5) {
     tab.click(reading.fence(between.low, between.high))
     tab.press("escape")

@@ -298,7 +298,7 @@ test "however a drag ends, it picks nothing, and the next click with no press do
     (ornament, [off_the_street]),
     (ornament, [far_ornament, ornament]),
     (hedge.middle(), [player.fence(2, 3).middle()]),
-    (hedge.at(1.05), [hedge.at(1.2)]),
+    (hedge.at(1.05), [hedge.at(1.28)]),
   ]
   for (from, path) in drags {
     tab.press("r")

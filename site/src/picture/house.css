@@ -10,19 +10,12 @@
 .chimney { fill: #c98d6d; }
 
 .name {
-  fill: var(--ink);
-  font: bold 15px var(--font-heading);
-}
-
-.name.at-right { text-anchor: end; }
-
-.name.on-roof {
   fill: #fff;
   stroke: rgb(40 20 30 / 0.35);
   stroke-width: 3;
   stroke-linejoin: round;
   paint-order: stroke;
-  font-size: 19px;
+  font: bold 19px var(--font-heading);
   text-anchor: middle;
 }
 
@@ -43,6 +36,13 @@
   fill: var(--ink);
   font-size: 10.5px;
   text-anchor: middle;
+}
+
+.place.in-corner {
+  stroke: var(--paper);
+  stroke-width: 3;
+  paint-order: stroke;
+  font-size: 13px;
 }
 
 .owned .place { font-weight: bold; }

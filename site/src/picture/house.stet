@@ -16,17 +16,14 @@ pub view House(street: Street, layout: Layout, house: Size, resident: Resident) 
       if layout.shape == :wide {
         <rect class="chimney" x={@wall.width - 58.0} y="-56" width="18" height="24"/>
         <path class="roof" d="M-7 2l26-44H{@wall.width - 19.0}l26 44z"/>
-        <text class="name on-roof" x={@wall.width / 2.0} y="-13">{resident.title}</text>
       } else {
-        <path class="roof" d="M-3 1L{@wall.width / 2.0} -19L{@wall.width + 3.0} 1z"/>
+        <path class="roof" d="M-5 2l14-33H{@wall.width - 9.0}l14 33z"/>
       }
-    </g>
-    if layout.shape == :tall {
-      spot = layout.garden(house).corner().plus(if house % 2 == 0 { 8.0 } else { 186.0 }, 30.0)
-      <text class="name" class.at-right={house % 2 == 1} x={spot.x} y={spot.y}>
+      // Arrows run only between gardens, so none crosses a name here.
+      <text class="name" x={@wall.width / 2.0} y={if layout.shape == :wide { -13 } else { -8 }}>
         {resident.title}
       </text>
-    }
+    </g>
     <Ranking street={street} layout={layout} house={house}/>
   </g>
 }
@@ -35,6 +32,7 @@ view Ranking(street: Street, layout: Layout, house: Size) {
   live size = layout.ranking_cell_size()
 
   for place, ornament in street.rankings[house] key place {
+    spot = layout.ranking_spot(house, place)
     <Choice
       ornament={ornament}
       feeling={outlook.feeling(street, house, ornament)}
@@ -42,8 +40,11 @@ view Ranking(street: Street, layout: Layout, house: Size) {
       caption={if layout.shape == :wide { ordinal(place + 1) } else { "" }}
       class.traced={attention.traced == ornament}
       data-place={place}
-      transform={layout.ranking_spot(house, place).translation()}
+      transform={spot.translation()}
     />
+    if layout.shape == :tall {
+      <text class="place in-corner" x={spot.x - 14.0} y={spot.y - 8.0}>"{place + 1}"</text>
+    }
   }
 }
 

@@ -1,4 +1,5 @@
 // Where everything is in the picture. The street runs across a wide window, and down a tall one.
+// A low one is a phone on its side, where the street also runs across.
 import ../fence { Fence }
 
 pub data Point { x: F64 = 0.0, y: F64 = 0.0 }
@@ -27,7 +28,8 @@ pub fn Area.has(self, point: Point) -> Bool {
 // Lengths are along the street, and depths are across it.
 pub table Shape | lot_length: F64 | garden_depth: F64 | house_depth: F64 {
   wide          | 256.0           | 184.0             | 116.0
-  tall          | 216.0           | 194.0             | 52.0
+  low           | 300.0           | 146.0             | 80.0
+  tall          | 176.0           | 192.0             | 138.0
 }
 
 pub data Layout { shape: Shape, houses: Size }
@@ -38,7 +40,7 @@ fn Layout.start_of(self, house: Int) -> F64 { F64(house) * @shape.lot_length / 2
 
 // `across` is 0 at the back fence that runs between the two rows.
 fn Layout.point(self, along: F64, across: F64) -> Point {
-  if @shape == :wide { Point { x: along, y: across } } else { Point { x: across, y: along } }
+  if @shape == :tall { Point { x: across, y: along } } else { Point { x: along, y: across } }
 }
 
 fn Layout.area(self, along: F64, across: F64, length: F64, depth: F64) -> Area {
@@ -56,7 +58,7 @@ pub fn Layout.bounds(self) -> Area {
   reach = @shape.garden_depth + @shape.house_depth
   match @shape {
     :wide => @area(-18.0, -reach - 30.0, @length() + 36.0, 2.0 * reach + 50.0)
-    :tall => @area(-14.0, -reach - 4.0, @length() + 28.0, 2.0 * reach + 8.0)
+    :low | :tall => @area(-8.0, -reach - 3.0, @length() + 16.0, 2.0 * reach + 6.0)
   }
 }
 
@@ -77,22 +79,34 @@ pub fn Layout.wall(self, house: Int) -> Area {
   lot = @house(house)
   match @shape {
     :wide => Area { x: lot.x + 10.0, y: lot.y + 52.0, width: lot.width - 20.0, height: 64.0 }
-    :tall => Area { x: lot.x + 4.0, y: lot.y + 22.0, width: lot.width - 8.0, height: 192.0 }
+    :low => Area { x: lot.x + 8.0, y: lot.y + 36.0, width: lot.width - 16.0, height: 44.0 }
+    :tall => {
+      height = 40.0 * F64(@ranking_rows()) + 6.0
+      Area { x: lot.x + 6.0, y: lot.center().y - height / 2.0 + 16.0, width: 126.0, height }
+    }
   }
 }
 
-fn Layout.ranking_step(self) -> F64 {
-  wall = @wall(0)
-  min((max(wall.width, wall.height) - 6.0) / F64(@houses), 48.0)
+// A tall street's houses are too narrow for a ranking to fit on one line.
+fn Layout.ranking_columns(self) -> Int {
+  if @shape != :tall { return @houses }
+  if @houses == 4 { 2 } else { 3 }
 }
+
+fn Layout.ranking_rows(self) -> Int { @houses.ceil_div(@ranking_columns()) }
+
+fn Layout.ranking_step(self) -> F64 { min((@wall(0).width - 6.0) / F64(@ranking_columns()), 48.0) }
 
 pub fn Layout.ranking_cell_size(self) -> F64 { min(@ranking_step() - 1.0, 38.0) }
 
-// A ranking reads from the left of a wide house, or from the top of a tall one.
+// A ranking reads from the left, and then down.
 pub fn Layout.ranking_spot(self, house: Int, place: Int) -> Point {
-  offset = (F64(place) - F64(@houses - 1) / 2.0) * @ranking_step()
-  middle = @wall(house).center()
-  if @shape == :wide { middle.plus(offset, -6.0) } else { middle.plus(0.0, offset) }
+  columns = @ranking_columns()
+  across = (F64(place % columns) - F64(columns - 1) / 2.0) * @ranking_step()
+  down = (F64(place / columns) - F64(@ranking_rows() - 1) / 2.0) * 40.0
+
+  // A wide house has its captions below.
+  @wall(house).center().plus(across, if @shape == :wide { -6.0 } else { down })
 }
 
 pub fn Layout.ornament_spot(self, house: Int) -> Point { @garden(house).center().plus(38.0, 4.0) }

@@ -1,7 +1,7 @@
 import ../fence
 
 test "each fence runs between the two gardens that it divides" {
-  layout = Layout { shape: each(Shape.wide, Shape.tall), houses: 8 }
+  layout = Layout { shape: each(Shape.wide, Shape.low, Shape.tall), houses: 8 }
   for between in fence.all_among(8) {
     middle = layout.fence(between).middle()
     sides = [middle.plus(-5.0, -5.0), middle.plus(5.0, 5.0)]
@@ -11,7 +11,7 @@ test "each fence runs between the two gardens that it divides" {
 }
 
 test "every house is inside the picture" {
-  layout = Layout { shape: each(Shape.wide, Shape.tall), houses: each(3..=8) }
+  layout = Layout { shape: each(Shape.wide, Shape.low, Shape.tall), houses: each(3..=8) }
   for house in 0..layout.houses {
     area = layout.house(house)
     expect layout.bounds().has(area.corner())
@@ -19,19 +19,34 @@ test "every house is inside the picture" {
   }
 }
 
-// The ends are left out, since other fences meet there.
+test "every ranking is on its own wall, in reading order, with no two places overlapping" {
+  layout = Layout { shape: each(Shape.wide, Shape.low, Shape.tall), houses: each(3..=8) }
+  size = layout.ranking_cell_size()
+  for house in 0..layout.houses {
+    spots = List.filled_by(layout.houses, place => layout.ranking_spot(house, place))
+    for place, spot in spots {
+      for off in [-size / 2.0, size / 2.0] { expect layout.wall(house).has(spot.plus(off, off)) }
+      for later in spots[place + 1..] {
+        expect later.y >= spot.y + size or (later.y == spot.y and later.x >= spot.x + size)
+      }
+    }
+  }
+}
+
+// The last 21 units at each end are left out, since another fence may be nearer there.
 test "a drop on or beside any part of a fence finds that fence" {
-  layout = Layout { shape: each(Shape.wide, Shape.tall), houses: each(3..=8) }
+  layout = Layout { shape: each(Shape.wide, Shape.low, Shape.tall), houses: each(3..=8) }
   for between in fence.all_among(layout.houses) {
-    for tenths in 2..=8 {
-      on = layout.fence(between).at(F64(tenths) / 10.0)
+    line = layout.fence(between)
+    for sixths in 0..=6 {
+      on = line.at((21.0 + (line.length() - 42.0) * F64(sixths) / 6.0) / line.length())
       for off in [-10.0, 0.0, 10.0] { expect layout.fence_near(on.plus(off, off)) == between }
     }
   }
 }
 
 test "a drop in the middle of a garden or a house finds that lot, and no fence" {
-  layout = Layout { shape: each(Shape.wide, Shape.tall), houses: each(3..=8) }
+  layout = Layout { shape: each(Shape.wide, Shape.low, Shape.tall), houses: each(3..=8) }
   for house in 0..layout.houses {
     for at in [layout.garden(house).center(), layout.house(house).center()] {
       expect layout.lot_at(at) == house and layout.fence_near(at) is none
@@ -40,7 +55,7 @@ test "a drop in the middle of a garden or a house finds that lot, and no fence" 
 }
 
 test "a press stays by its fence right to the corners, but not in a garden or on another fence" {
-  layout = Layout { shape: each(Shape.wide, Shape.tall), houses: 8 }
+  layout = Layout { shape: each(Shape.wide, Shape.low, Shape.tall), houses: 8 }
   for between in fence.all_among(8) {
     line = layout.fence(between)
     (x, y) = if line.from.x == line.to.x { (23.0, 9.0) } else { (9.0, 23.0) }

@@ -8,7 +8,7 @@ pub view Scenery(layout: Layout) {
     <rect class="meadow" x={-far} y={-far} width={3.0 * far} height={2.0 * far}/>
     <Daisies/>
     <rect fill="url(#daisies)" x={-far} y={-far} width={3.0 * far} height={2.0 * far}/>
-    if layout.shape == :wide {
+    if layout.shape != :tall {
       <Sky horizon={layout.garden(0).y}/>
       <Road top={layout.house(1).y + layout.house(1).height}/>
     }
