@@ -73,6 +73,8 @@ pub fn follow(layout: Layout, event: PointerEvent) {
   current.move_to(layout, at, in_window(event))
   if current.course == :still { return }
   if @pointer_at is none and not @is_spent {
+    // A key may have stepped to a ring since the press began.
+    if session.is_ring_waiting { current.is_during_trades = true }
     current.held_before = session.held
     session.pick_up(current.spot)
   }

@@ -443,6 +443,18 @@ test "a press during the trades only skips them, even if it's held until they're
   }
 }
 
+test "a press that's held through a step back to a ring only skips that ring" {
+  player = Player(:mouse, "/#street-5")
+  swap(player.tab, 0, 1)
+  player.tab.click("Skip")
+  at = player.fence(0, 2).middle()
+  player.press(at)
+  player.tab.press("left")
+  player.slide(at.plus(20.0, 0.0))
+  player.let_go()
+  expect reading.scene(player.tab) == "3 of 3" and player.tab.count(css(".hedge")) == 0
+}
+
 type Gesture = scroll | scroll_and_back | leave_and_return | pinch | interruption
 
 test "a finger on a lawn picks nothing if it scrolls, leaves, pinches or is interrupted" {
