@@ -15,6 +15,14 @@ test "U undoes, R starts over and H gives a hint" {
   expect prompt(tab).starts_with("Peace is 1 move away.")
 }
 
+test "the help explains the steps, and lists their keys" {
+  tab = open_tab("/")
+  tab.click("How to play")
+  for step in ["Back", "Forward", "Undo", "Redo"] {
+    expect tab.has_text(css(".help ol"), step) and tab.has_text(css(".help dl"), step)
+  }
+}
+
 test "Escape skips the trades" {
   tab = open_tab("/#street-2")
   swap(tab, 0, 1)

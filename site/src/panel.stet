@@ -62,7 +62,7 @@ pub view Toolbar() {
         <Icon name={icons.fast_forward}/>"Skip"
       </button>
     }
-    <p id="scene" class="scene-number">
+    <p id="scene" class="scene-number" aria-live="polite" aria-atomic="true">
       "Scene {session.timeline.scene_number()} of {session.timeline.scene_count()}"
     </p>
     <div class="buttons">

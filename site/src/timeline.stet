@@ -35,7 +35,12 @@ pub type Step = back | forward | undo | redo
 
 // The scene that's shown comes after `moves` moves, with `rounds_left` of trading still to come.
 pub type Timeline { pub readonly game: Game, pub readonly moves: Size, rounds_left: Size }
-  claim @moves <= @game.turns.size and @rounds_left <= rounds_after(@game, @moves)
+  claim @moves <= @game.turns.size
+  claim if @moves == 0 {
+    @rounds_left == 0
+  } else {
+    @rounds_left < @game.turns[@moves - 1].cascade.stages.size
+  }
 
 // Begins at the end of the trades that follow this many of the game's moves.
 pub fn Timeline.new(take game: Game, moves: Size = 0) -> Timeline {
