@@ -17,11 +17,7 @@ fn count_scenes(game: Game, moves: Size) -> Int {
   claim result == scenes_up_to(game, moves).size
 
   var count = 1
-  for turn in 0..moves {
-    invariant count == scenes_up_to(game, turn).size
-
-    count += game.turns[turn].cascade.stages.size
-  }
+  for turn in 0..moves { count += game.turns[turn].cascade.stages.size }
 
   count
 }
@@ -149,7 +145,6 @@ pub fn Timeline.step(edit self, step: Step) {
   }
 
   proof rings_wait_until_the_end(@game, @moves)
-  proof rings_wait_until_the_end(@game, @moves + 1)
   (@moves, @rounds_left) = match step {
     :back if @rounds_left < rounds_after(@game, @moves) => (@moves, @rounds_left + 1)
     :back | :undo => (@moves - 1, 0)
