@@ -133,6 +133,29 @@ pub fn Game.up_to(self, turns: Size) -> Game {
   Game { start: @start, turns: @turns[..turns].list() }
 }
 
+// The game with one move struck out, and the later ones made again wherever the rules allow.
+pub fn Game.without(self, struck: Size) -> Game {
+  require struck < @turns.size
+  claim struck <= result.turns.size < @turns.size
+  claim identical(result.start, @start) and identical(result.turns[..struck], @turns[..struck])
+  claim is_replay(result, struck, @turns[struck + 1..])
+
+  var game = @up_to(struck)
+  for later in struck + 1..@turns.size { _ = game.play(@turns[later].move) }
+
+  game
+}
+
+// Whether the game's moves, from turn `at` to its end, are those of the `later` turns in order. One
+// is left out just when it isn't allowed by then, or the game is already won.
+pub spec fn is_replay(game: Game, at: Int, later: [Turn]) -> Bool {
+  if at < 0 or at > game.turns.size { return false }
+  next = later.first() else return at == game.turns.size
+  street = game.street_before(at)
+  if street.is_at_peace() or not street.allows(next.move) { return is_replay(game, at, later[1..]) }
+  at < game.turns.size and game.turns[at].move == next.move and is_replay(game, at + 1, later[1..])
+}
+
 // The same households with the same ornaments among them, and as many hedges.
 pub spec fn has_same_pieces(before: Street, after: Street) -> Bool {
   identical(after.rankings, before.rankings)

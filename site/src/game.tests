@@ -2,6 +2,7 @@ import random
 import ./fence { Fence }
 import ./model { Model }
 import ./samples { four_houses, held_back_by_a_hedge, shuffled }
+import ./village
 
 const open_the_view = Move.shift(Fence { low: 0, high: 2 }, Fence { low: 0, high: 1 })
 
@@ -60,4 +61,26 @@ test "every stage of a random game is as the plain model says" {
       history.push(model)
     }
   }
+}
+
+fn played(street: Street, moves: [Move]) -> Game {
+  var game = Game(street)
+  for move in moves { expect game.play(move) }
+
+  game
+}
+
+test "a hedge's move that a strike leaves with no hedge or no room goes too, and the rest stay" {
+  (a, b, c) = (Fence { low: 0, high: 1 }, Fence { low: 1, high: 2 }, Fence { low: 1, high: 3 })
+  street = four_houses(spare_hedges: 2)
+  game = played(street, [:raise(a), :shift(a, b), :raise(a), :shift(a, c), :swap(1, 2)])
+  expect game.without(0) == played(street, [:raise(a), :shift(a, c), :swap(1, 2)])
+  expect game.without(1) == played(street, [:raise(a), :shift(a, c), :swap(1, 2)])
+  expect game.without(2) == played(street, [:raise(a), :shift(a, b), :swap(1, 2)])
+}
+
+test "a game that a strike wins early ends there" {
+  street = village.numbered(8).street
+  game = played(street, [:swap(0, 1), :swap(3, 4), :swap(1, 2)])
+  expect game.without(0) == played(street, [:swap(3, 4)]) and game.without(0).is_won()
 }

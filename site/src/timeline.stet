@@ -1,5 +1,5 @@
 // A game as a row of scenes, and the player's place in it.
-import ./game { Game }
+import ./game { Game, is_replay }
 import ./street { Move, Street }
 
 // The opening, and then for each move the street just after it, and after each round of its trades.
@@ -177,6 +177,24 @@ pub fn Timeline.play(edit self, move: Move) -> Bool {
   moves = game.turns.size
   self = Timeline { game, moves, rounds_left: rounds_after(game, moves) }
   true
+}
+
+// The last scene of the game with one move struck out. Moves count from 0.
+pub fn Timeline.without(self, struck: Size) -> Timeline {
+  require struck < @game.turns.size
+  claim result.index() == scenes(result.game).size - 1
+
+  // The earlier moves and their scenes are as they were, and all the later moves are tried again.
+  claim struck <= result.game.turns.size < @game.turns.size
+  claim identical(result.game.turns[..struck], @game.turns[..struck])
+  claim every i in 0..scenes_up_to(@game, struck).size {
+    identical(scenes(result.game)[i], scenes(@game)[i])
+  }
+
+  claim is_replay(result.game, struck, @game.turns[struck + 1..])
+
+  game = @game.without(struck)
+  Timeline(game, moves: game.turns.size)
 }
 
 // The street that's shown is the scene that has its number.

@@ -71,3 +71,36 @@ test "any run of moves and steps shows the scene that a plain row of scenes has"
     }
   }
 }
+
+// The row that these moves make, of those that can be made when their turn comes.
+fn row_of(opening: Model, moves: [Move]) -> List<Scene> {
+  var row: List<Scene> = [Scene { street: opening, moves: 0, is_settled: true }]
+  for move in moves {
+    last = copy row[row.size - 1]
+    if last.street.moves().has(move) and not last.street.is_at_peace() {
+      row.append(scenes_of_move(last, move))
+    }
+  }
+
+  row
+}
+
+test "striking out any move of a random game leaves the row that the other moves make" {
+  seed = each(0..90)
+  var rng = random.new(seed)
+  var game = Game(shuffled(seed, houses: 3 + seed % 6, hedges: seed / 30, spare_hedges: 2))
+  while game.turns.size < 8 and not game.is_won() {
+    expect game.play(rng.sample(Model.of(game.street()).moves(), 1)[0])
+  }
+
+  moves = game.turns.map(turn => turn.move)
+  for struck in 0..moves.size {
+    row = row_of(Model.of(game.street_before(0)), moves[..struck] + moves[struck + 1..])
+    var timeline = Timeline(game, moves: rng.below(moves.size + 1)).without(struck)
+    for at, scene in reverse row {
+      expect (timeline.scene_number(), timeline.scene_count()) == (at + 1, row.size)
+      expect Model.of(timeline.street()) == scene.street and timeline.moves == scene.moves
+      if at > 0 { timeline.step(:back) }
+    }
+  }
+}
