@@ -18,8 +18,9 @@ import ./victory { Petals }
 // can't reach a result.
 claim never uses Storage.set except [progress.record, kept.write, sound.toggle]
 
-// Only the code that makes a move saves a result, so stepping and reopening never do.
-claim never uses progress.record except [session.play]
+// Only the code that makes a move or strikes one out saves a result, so stepping and reopening
+// never do.
+claim never uses progress.record except [session.play, session.strike_out]
 
 // app.css stacks the page in one column at the same width and height.
 fn shape_for_window() -> Shape {

@@ -118,6 +118,15 @@
 .gossip p { margin: 0; text-wrap: wrap; }
 .gossip .quiet { color: var(--muted-foreground); }
 
+.deed {
+  display: flex;
+  align-items: baseline;
+  justify-content: space-between;
+  gap: 0.5rem;
+}
+
+.gossip button { flex: none; touch-action: manipulation; }
+
 .gossip .remark {
   margin-top: 0.3rem;
   padding: 0.3rem 0.5rem;

@@ -42,7 +42,16 @@ pub view Gossip() {
     <ol>
       for story in @stories.reversed() {
         <li value={story.number}>
-          <p>{story.deed}</p>
+          <div class="deed">
+            <p>{story.deed}</p>
+            <button
+              class="small"
+              aria-label="Strike out move {story.number}"
+              on.click={session.strike_out(story.number)}
+            >
+              "Strike out"
+            </button>
+          </div>
           for i, remark in story.remarks key i {
             <p class="remark {remark.topic.name}">{remark.text}</p>
           }

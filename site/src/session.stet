@@ -122,11 +122,15 @@ fn play(move: Move) {
   if not @timeline.play(move) { return }
   @hint = none
   sound.play(:move)
-
-  // The result goes first, so that it has the first claim on any room.
-  if @timeline.game.is_won() { progress.record(@location, @timeline.game, @puzzle.par()) }
-  kept.keep(@location, @timeline)
+  save_new_game()
   show_trades()
+}
+
+// The result goes first, so that it has the first claim on any room.
+fn save_new_game() {
+  if @timeline.game.is_won() { progress.record(@location, @timeline.game, @puzzle.par()) }
+  if @timeline.game.turns.is_empty() { return kept.forget(@location) }
+  kept.keep(@location, @timeline)
 }
 
 action show_trades() {
@@ -164,6 +168,14 @@ pub fn take_step(step: Step) {
   leave_scene()
   @timeline.step(step)
   kept.keep(@location, @timeline)
+}
+
+// Moves count from 1, as they do in the gossip.
+pub fn strike_out(number: Int) {
+  leave_scene()
+  @timeline = @timeline.without(number - 1)
+  save_new_game()
+  celebrate()
 }
 
 pub fn start_over() {
