@@ -92,6 +92,20 @@ test "the games of the last 30 streets are kept, and opening a street doesn't co
   expect kept_streets(tab) == expected.sorted()
 }
 
+test "Strike out and Put it back each make a game the newest" {
+  set_time_limit(120s)
+  (button, moves) = each(("Strike out move 1", 1), ("Put it back", 2))
+  tab = open_quietly("/#street-1")
+  for _ in 0..2 { swap(tab, 1, 3) }
+  if button == "Put it back" { tab.click("Strike out move 1") }
+  other = open_tab("/")
+  move_on_lots(other, 1, 29)
+  tab.click(button)
+  move_on_lots(other, 30, 30)
+  expect kept_streets(tab).size == 30 and not kept_streets(tab).has("lot-1")
+  expect figure(open_tab("/#street-1"), "moves") == moves
+}
+
 test "two tabs keep each other's games, and damage to one leaves the other" {
   (first, second) = (open_quietly("/#street-5"), open_tab("/#street-13"))
   exchange(first, :flamingo, :gnome)

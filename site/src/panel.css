@@ -125,6 +125,13 @@
   gap: 0.5rem;
 }
 
+.put-back {
+  display: flex;
+  align-items: center;
+  gap: 0.5rem;
+  margin-bottom: 0.6rem;
+}
+
 .gossip button { flex: none; touch-action: manipulation; }
 
 .gossip .remark {

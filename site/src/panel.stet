@@ -36,6 +36,7 @@ pub view Gossip() {
 
   <section class="gossip">
     <h3>"Heard over the fence"</h3>
+    if session.can_put_back { <PutBack/> }
     if @stories.is_empty() {
       <p class="quiet">"Nothing yet, but the curtains are twitching."</p>
     }
@@ -59,6 +60,19 @@ pub view Gossip() {
       }
     </ol>
   </section>
+}
+
+view PutBack() {
+  live left_out = session.moves_left_out
+
+  <div class="put-back">
+    <button class="small" on.click={session.put_back()}>"Put it back"</button>
+    if @left_out > 0 {
+      <p id="left-out">
+        "{@left_out.with_noun("later move", "later moves")} could no longer be made, and went too."
+      </p>
+    }
+  </div>
 }
 
 pub view Toolbar() {

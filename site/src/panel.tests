@@ -1,4 +1,4 @@
-// Striking a move out of the gossip.
+// Striking a move out of the gossip, and putting it back.
 import test_tabs { BrowserTab, css, open_tab, wait }
 import ./ornament { Ornament }
 import ./reading {
@@ -32,9 +32,9 @@ test "striking out a wasted move turns silver to gold at once, and that's saved 
   tab = win_avalanche_in_three()
   expect scene(tab) == "7 of 7" and verdict(tab).contains("Silver.")
   tab.click("Strike out move 1")
-  for _ in 0..2 {
+  for is_reloaded in [false, true] {
     expect tally(tab) == ("6 of 6", 2, 0) and verdict(tab).contains("Gold.")
-    expect deeds(tab).size == 2
+    expect deeds(tab).size == 2 and tab.is_visible("Put it back") == not is_reloaded
     expect tab.texts(css("li[value='1'] .deed p"))
       == ["You swapped Dr. Rao's gazing ball and Mr. Jones's duck."]
     tab.reload()
@@ -43,29 +43,48 @@ test "striking out a wasted move turns silver to gold at once, and that's saved 
   expect sign(tab, "street-13") == "par 2 · best 2"
 }
 
-test "a strike that spoils a win leaves the best result alone" {
+test "a strike that spoils a win leaves the best result alone, and can be put back after a step" {
   tab = win_avalanche_in_three()
   tab.click("Strike out move 2")
   expect tally(tab) == ("4 of 4", 2, 3) and verdict(tab) == ""
   expect sign(tab, "street-13") == "par 2 · best 3 · in progress"
+  tab.click("Back")
+  tab.click("Put it back")
+  for _ in 0..2 {
+    expect scene(tab) == "7 of 7" and verdict(tab).contains("Silver.")
+    expect not tab.is_visible("Put it back") and sign(tab, "street-13") == "par 2 · best 3"
+    tab.reload()
+  }
 }
 
-test "the moves beyond the scene that's shown are made again too" {
+test "the moves beyond the scene that's shown are made again too, and put back too" {
   tab = play("street-8", [(:globe, :fountain), (:fountain, :duck)])
   expect verdict(tab).contains("Silver.")
   tab.click("Undo")
   expect scene(tab) == "2 of 5" and deeds(tab).size == 1
   tab.click("Strike out move 1")
   expect tally(tab) == ("5 of 5", 1, 0) and verdict(tab).contains("Gold.")
-  expect sign(tab, "street-8") == "par 1 · best 1"
+  tab.click("Put it back")
+  expect tally(tab) == ("2 of 5", 1, 4)
+  tab.click("Redo")
+  expect verdict(tab).contains("Silver.") and sign(tab, "street-8") == "par 1 · best 1"
 }
 
-test "striking out a hedge makes it spare again" {
+test "striking out a hedge makes it spare again, and striking out a swap leaves the hedge" {
   tab = play("street-5", [(:flamingo, :gnome)])
   tab.click("Fence between Ms. Abara and Mr. Obi")
   tab.click("Strike out move 2")
   expect tally(tab) == ("3 of 3", 1, 1)
   expect tab.count(css(".hedge")) == 0 and figure(tab, "spare") == 1
+  tab.click("Put it back")
+  tab.click("Strike out move 1")
+  expect tally(tab) == ("2 of 2", 1, 2) and tab.count(css(".hedge[data-fence='1 3']")) == 1
+  expect (tab.attribute("Rev. Quill's garden", "aria-description") else "").starts_with(
+    "Has the flamingo."
+  )
+  expect tab.is_visible("Put it back") and tab.count(css("#left-out")) == 0
+  exchange(tab, :gnome, :duck)
+  expect not tab.is_visible("Put it back")
 }
 
 test "striking out the only move stops its trades, and forgets the game" {
@@ -77,15 +96,21 @@ test "striking out the only move stops its trades, and forgets the game" {
   wait(10s)
   expect tab.screen() == screen and sign(tab, "street-8") == "par 1 · best 1"
   expect tab.stored(:local, "game/street-8") is none
+  tab.click("Put it back")
+  expect scene(tab) == "2 of 5"
+  wait(10s)
+  expect scene(tab) == "2 of 5" and scene(open_tab("/#street-8")) == "5 of 5"
 }
 
-test "a strike clears the hand and the hint" {
+test "both buttons clear the hand and the hint" {
   tab = play("street-1", [(:gnome, :fountain), (:gnome, :fountain)])
-  tab.click("Hint")
-  tab.click(garden(2))
-  expect tab.count(css(".held")) == 1 and tab.count(css(".hinted")) == 2
-  tab.click("Strike out move 2")
-  expect tab.count(css(".held, .hinted")) == 0
+  for button in ["Strike out move 2", "Put it back"] {
+    tab.click("Hint")
+    tab.click(garden(2))
+    expect tab.count(css(".held")) == 1 and tab.count(css(".hinted")) == 2
+    tab.click(button)
+    expect tab.count(css(".held, .hinted")) == 0
+  }
 }
 
 test "a strike that wins in more moves than the best result leaves that result" {
@@ -95,4 +120,68 @@ test "a strike that wins in more moves than the best result leaves that result" 
   swap(tab, 0, 3)
   tab.click("Strike out move 1")
   expect verdict(tab).starts_with("Peace in 2 moves!") and sign(tab, "street-1") == "par 1 · best 1"
+}
+
+test "Put it back saves no result" {
+  tab = play("street-1", [(:flamingo, :fountain)])
+  tab.click("Strike out move 1")
+  tab.store(:local, "results", none)
+  tab.click("Put it back")
+  expect verdict(tab).contains("Gold.") and tab.stored(:local, "results") is none
+}
+
+test "Put it back takes back only the last strike" {
+  tab = win_avalanche_in_three()
+  tab.click("Strike out move 2")
+  tab.click("Back")
+  before = (scene(tab), deeds(tab), gardens(tab))
+  tab.click("Strike out move 1")
+  tab.click("Put it back")
+  expect (scene(tab), deeds(tab), gardens(tab)) == before and not tab.is_visible("Put it back")
+}
+
+test "Put it back outlasts steps, hints and picks, but not Start over or another street" {
+  tab = win_avalanche_in_three()
+  tab.click("Strike out move 2")
+  for key in ["left", "right", "u", "y", "h", "escape"] { tab.press(key) }
+  swap(tab, 0, 0)
+  tab.visit("/#nowhere")
+  expect tab.is_visible("Put it back")
+  if each(true, false) {
+    tab.click("Start over")
+  } else {
+    for slug in ["street-1", "street-13"] { tab.visit("/#{slug}") }
+  }
+
+  expect not tab.is_visible("Put it back")
+}
+
+test "moves that can't be made again are counted, and come back with the one that was struck out" {
+  tab = open_quietly("/#street-3")
+  for (low, high) in [(0, 1), (0, 1), (0, 2), (0, 2), (0, 1)] { tab.click(fence(low, high)) }
+  before = tab.screen()
+  tab.click("Strike out move 2")
+  expect figure(tab, "moves") == 1
+  expect tab.texts(css("#left-out")) == ["1 later move could no longer be made, and went too."]
+  tab.click("Put it back")
+  tab.click("Strike out move 1")
+  expect scene(tab) == "1 of 1" and tab.stored(:local, "game/street-3") is none
+  expect tab.texts(css("#left-out")) == ["2 later moves could no longer be made, and went too."]
+
+  // There's nothing to start over.
+  tab.press("r")
+  tab.click("Put it back")
+  expect tab.screen() == before
+}
+
+test "a strike that wins early is saved in the moves that it took" {
+  tab = open_quietly("/#street-8")
+  for (a, b) in [(0, 1), (3, 4), (1, 2)] {
+    swap(tab, a, b)
+    wait(10s)
+  }
+
+  tab.click("Strike out move 1")
+  expect tally(tab) == ("5 of 5", 1, 0) and sign(tab, "street-8") == "par 1 · best 1"
+  expect tab.is_visible("1 later move could no longer be made, and went too.")
 }

@@ -26,6 +26,9 @@ pub var held: Spot? = none
 pub var notice: Notice? = none
 pub var hint: Hint? = none
 
+// The game and the scene from before the last strike, for as long as they can be put back.
+var before_strike: Timeline? = none
+
 pub live residents = cast.of_street(@puzzle.name, @puzzle.street.size())
 
 pub live shown = @timeline.street()
@@ -33,12 +36,22 @@ pub live moves = @timeline.moves
 pub live is_ring_waiting = not @timeline.is_settled()
 pub live is_won = @timeline.is_won()
 pub live can_start_over = @timeline.scene_count() > 1
+pub live can_put_back = @before_strike is not none
+
+// How many later moves the last strike couldn't make again.
+pub live moves_left_out =
+  @before_strike.map(before => before.game.turns.size - 1 - @timeline.game.turns.size) else 0
 
 // The game is always the puzzle's own, and what's in hand or hinted at belongs to the scene shown.
 tested claim @timeline.game.street_before(0) == @puzzle.street
 tested claim if @held is some(spot) { not @is_ring_waiting and hand.has_piece(@shown, spot) }
 
 tested claim if @hint is some(:suggestion(move, _)) { not @is_ring_waiting and @shown.allows(move) }
+
+// What can be put back is a longer game on the same street.
+tested claim if @before_strike is some(before) {
+  before.game.street_before(0) == @puzzle.street and @moves_left_out >= 0
+}
 
 fn game_on(address: Address, opening: Street) -> Timeline {
   kept.reopen(address, opening) else Timeline(Game(opening))
@@ -54,6 +67,7 @@ task follow_address {
     @location = wanted
     @puzzle = wanted.puzzle()
     @timeline = game_on(wanted, @puzzle.street)
+    @before_strike = none
     Window.scroll("html", 0, 0)
   }
 
@@ -121,6 +135,7 @@ pub fn put_down() {
 fn play(move: Move) {
   if not @timeline.play(move) { return }
   @hint = none
+  @before_strike = none
   sound.play(:move)
   save_new_game()
   show_trades()
@@ -173,15 +188,26 @@ pub fn take_step(step: Step) {
 // Moves count from 1, as they do in the gossip.
 pub fn strike_out(number: Int) {
   leave_scene()
+  @before_strike = @timeline
   @timeline = @timeline.without(number - 1)
   save_new_game()
   celebrate()
+}
+
+pub fn put_back() {
+  claim if old @before_strike is some(before) { identical(@timeline, before) }
+
+  before = @before_strike.take() else return
+  leave_scene()
+  @timeline = before
+  kept.keep(@location, @timeline)
 }
 
 pub fn start_over() {
   leave_scene()
   if not @can_start_over { return }
   @timeline = Timeline(Game(@puzzle.street))
+  @before_strike = none
   kept.forget(@location)
 }
 
