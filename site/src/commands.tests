@@ -23,6 +23,12 @@ test "the help explains the steps, and lists their keys" {
   }
 }
 
+test "the help explains Strike out and Put it back" {
+  tab = open_tab("/")
+  tab.click("How to play")
+  for button in ["Strike out", "Put it back"] { expect tab.has_text(css(".help ol"), button) }
+}
+
 test "Escape skips the trades" {
   tab = open_tab("/#street-2")
   swap(tab, 0, 1)

@@ -32,6 +32,10 @@ pub view Help(on.close) {
         "Each move and each round of trades is a scene. Back and Forward go one scene and stay there. Undo and Redo go to the nearest one where no ring is waiting, and Skip to the end of the trades. A new move drops the later scenes, and Start over forgets them all."
       </li>
       <li>
+        <strong>"You can strike out a wasted move. "</strong>
+        "Strike out, beside a move in the gossip, takes it out of your game. The later moves are made again on the same gardens and fences, and any that can no longer be made go too. Put it back restores the game from before your last strike."
+      </li>
+      <li>
         <strong>"You win when nobody is green. "</strong>
         "Par is the fewest moves that can do it, and earns gold. Up to {silver_margin} more earn silver. Hints and Undo are free."
       </li>
@@ -49,7 +53,7 @@ pub view Help(on.close) {
     </ul>
     <div class="wide-only">
       <h3>"Keys"</h3>
-      <p>"Tab goes from one garden or fence to the next, and Enter picks it."</p>
+      <p>"Tab goes from one garden or fence to the next, and Enter picks it. They work on Strike out and Put it back too."</p>
       <shortcuts.Sheet commands={commands.all}/>
     </div>
   </dialog.Dialog>

@@ -1,5 +1,6 @@
 // The words and buttons around the picture.
 import icons { Icon }
+import ./commands { ignore_repeat }
 import ./gossip
 import ./prompt
 import ./session
@@ -34,7 +35,7 @@ pub view Gossip() {
   live stories =
     gossip.stories(session.timeline.so_far(), session.residents, session.timeline.stage())
 
-  <section class="gossip">
+  <section class="gossip" tabindex="-1">
     <h3>"Heard over the fence"</h3>
     if session.can_put_back { <PutBack/> }
     if @stories.is_empty() {
@@ -45,13 +46,15 @@ pub view Gossip() {
         <li value={story.number}>
           <div class="deed">
             <p>{story.deed}</p>
-            <button
-              class="small"
+            <GossipButton
               aria-label="Strike out move {story.number}"
-              on.click={session.strike_out(story.number)}
+              on.press={
+                session.strike_out(story.number)
+                Window.focus("put-back")
+              }
             >
               "Strike out"
-            </button>
+            </GossipButton>
           </div>
           for i, remark in story.remarks key i {
             <p class="remark {remark.topic.name}">{remark.text}</p>
@@ -66,13 +69,32 @@ view PutBack() {
   live left_out = session.moves_left_out
 
   <div class="put-back">
-    <button class="small" on.click={session.put_back()}>"Put it back"</button>
+    <GossipButton
+      id="put-back"
+      aria-describedby={if @left_out > 0 { "left-out" } else { none }}
+      on.press={session.put_back()}
+    >
+      "Put it back"
+    </GossipButton>
     if @left_out > 0 {
       <p id="left-out">
         "{@left_out.with_noun("later move", "later moves")} could no longer be made, and went too."
       </p>
     }
   </div>
+}
+
+// A press brings another of these under the pointer or the focus, which a double click or a held
+// key mustn't press too.
+view GossipButton(children: view(), on.press, ...button) {
+  <button
+    class="small"
+    on.keydown={ignore_repeat(event)}
+    on.click={if event.click_count <= 1 { on.press() }}
+    ...
+  >
+    children()
+  </button>
 }
 
 pub view Toolbar() {

@@ -185,3 +185,38 @@ test "a strike that wins early is saved in the moves that it took" {
   expect tally(tab) == ("5 of 5", 1, 0) and sign(tab, "street-8") == "par 1 · best 1"
   expect tab.is_visible("1 later move could no longer be made, and went too.")
 }
+
+fn tab_to(tab: BrowserTab, target: Str) {
+  for _ in 0..50 {
+    if tab.is_focused(target) { return }
+    tab.press("tab")
+  }
+
+  panic("Tab never gets there")
+}
+
+// After an Undo, striking out move 1 brings on a verdict, and Next street with it.
+test "both buttons work by Tab and Enter, and a held key presses only one" {
+  (number, is_undone) = each((1, false), (1, true), (2, false), (3, false))
+  key = each("enter", "space")
+  tab = win_avalanche_in_three()
+  if is_undone { tab.press("u") }
+  before = tab.screen()
+  tab_to(tab, "Strike out move {number}")
+  hold(tab, key)
+  expect figure(tab, "moves") == 2 and tab.is_focused("Put it back")
+  hold(tab, key)
+  expect tab.screen() == before
+}
+
+fn hold(tab: BrowserTab, key: Str) {
+  tab.key_down(key)
+  for _ in 0..3 { tab.key_repeat(key) }
+  tab.key_up(key)
+}
+
+test "a double click strikes out one move" {
+  tab = win_avalanche_in_three()
+  tab.double_click("Strike out move 1")
+  expect figure(tab, "moves") == 2 and tab.is_visible("Put it back")
+}

@@ -1,5 +1,6 @@
 // What's shown once nobody is green.
 import icons { Icon }
+import ./commands { ignore_repeat }
 import ./picture/rosette { Prize }
 import ./puzzle { rosette_for }
 import ./session
@@ -23,10 +24,6 @@ pub view Verdict() {
 
 // This takes the focus as it appears, so the key that won may still be down, and mustn't press it.
 pub view NextStreet() {
-  fn ignore_repeat(event: KeyEvent) {
-    if event.repeat and (event.key == "Enter" or event.key == " ") { event.prevent_default() }
-  }
-
   if session.location.next() is some(next) {
     <a class="button primary" href="#{next.slug()}" autofocus on.keydown={ignore_repeat(event)}>
       <Icon name={icons.arrow_right}/>"Next street"
