@@ -149,7 +149,7 @@ test "a press that's let go somewhere else moves the piece that was under it, or
       is_over_a_garden = tab.count(css("[id^=garden].under-drag")) == 1
       tab.pointer_up()
 
-      deeds = tab.texts(css(".gossip li > p:first-child"))
+      deeds = tab.texts(css(".deed p"))
       match (from, to) {
         (:lawn, :lawn | :bare_fence) =>
           expect is_over_a_garden and deeds.size == 1 and deeds[0].starts_with("You swapped")
