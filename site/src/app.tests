@@ -141,6 +141,35 @@ test "a phone shows the largest streets whole, in every scene, and with a hint" 
   expect_all_in_view(tab, window)
 }
 
+test "on an upright phone, each place's number is just left of its icon, and overlaps none" {
+  tab = open_quietly("/#street-{each(1, 3, 6, 8, 11, 14, 15)}")
+  tab.resize(390, 664)
+  numbers = tab.bounding_boxes(css(".beside"))
+  cells = tab.bounding_boxes(css(".choice rect"))
+  icons = tab.bounding_boxes(css(".choice use"))
+  walls = tab.bounding_boxes(css(".wall"))
+  expect numbers.size == walls.size * walls.size
+  for i, number in numbers {
+    expect not (cells + icons).any(it => overlap(number, it))
+    expect (cells[i].x - number.x - number.width).abs() < 1.0
+    expect cells[i].y < number.y and number.y + number.height < cells[i].y + cells[i].height
+    expect is_inside(number, walls[i / walls.size]) and max(icons[i].width, icons[i].height) >= 14.0
+  }
+}
+
+test "a phone still shows the whole street after a move is struck out, and put back" {
+  (width, height) = each((390, 664), (844, 390))
+  tab = open_quietly("/#street-14")
+  tab.set_reduced_motion(true)
+  tab.resize(width, height)
+  swap(tab, 0, 3)
+  for button in ["Strike out move 1", "Put it back"] {
+    tab.click(button)
+    tab.scroll_by(css("html"), 0, F64(-height))
+    expect_all_in_view(tab, BoundingBox { x: 0.0, y: 0.0, width: F64(width), height: F64(height) })
+  }
+}
+
 test "the ornament under the pointer, or else in hand, is picked out in every ranking" {
   tab = open_tab("/")
   tab.hover(garden(2))

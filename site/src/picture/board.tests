@@ -136,7 +136,7 @@ test "a ranking reads from left to right, and on a phone goes on in the next row
   down = tab.bounding_boxes(css("#house-1 .choice rect"))
   for i in 1..4 { expect across[i - 1].x < across[i].x }
   expect down[0].x < down[1].x and down[1].y < down[2].y and down[2].x < down[3].x
-  expect tab.texts(css("#house-1 .in-corner")) == ["1", "2", "3", "4"]
+  expect tab.texts(css("#house-1 .beside")) == ["1", "2", "3", "4"]
 }
 
 test "each ornament is drawn with its own picture" {

@@ -38,11 +38,9 @@
   text-anchor: middle;
 }
 
-.place.in-corner {
-  stroke: var(--paper);
-  stroke-width: 3;
-  paint-order: stroke;
+.place.beside {
   font-size: 13px;
+  text-anchor: end;
 }
 
 .owned .place { font-weight: bold; }

@@ -43,7 +43,7 @@ view Ranking(street: Street, layout: Layout, house: Size) {
       transform={spot.translation()}
     />
     if layout.shape == :tall {
-      <text class="place in-corner" x={spot.x - 14.0} y={spot.y - 8.0}>"{place + 1}"</text>
+      <text class="place beside" x={spot.x - @size / 2.0 - 1.0} y={spot.y + 4.5}>"{place + 1}"</text>
     }
   }
 }

@@ -29,7 +29,7 @@ pub fn Area.has(self, point: Point) -> Bool {
 pub table Shape | lot_length: F64 | garden_depth: F64 | house_depth: F64 {
   wide          | 256.0           | 184.0             | 116.0
   low           | 300.0           | 146.0             | 80.0
-  tall          | 176.0           | 192.0             | 138.0
+  tall          | 176.0           | 192.0             | 144.0
 }
 
 pub data Layout { shape: Shape, houses: Size }
@@ -82,7 +82,7 @@ pub fn Layout.wall(self, house: Int) -> Area {
     :low => Area { x: lot.x + 8.0, y: lot.y + 36.0, width: lot.width - 16.0, height: 44.0 }
     :tall => {
       height = 40.0 * F64(@ranking_rows()) + 6.0
-      Area { x: lot.x + 6.0, y: lot.center().y - height / 2.0 + 16.0, width: 126.0, height }
+      Area { x: lot.x + 5.0, y: lot.center().y - height / 2.0 + 16.0, width: 134.0, height }
     }
   }
 }
@@ -95,14 +95,21 @@ fn Layout.ranking_columns(self) -> Int {
 
 fn Layout.ranking_rows(self) -> Int { @houses.ceil_div(@ranking_columns()) }
 
-fn Layout.ranking_step(self) -> F64 { min((@wall(0).width - 6.0) / F64(@ranking_columns()), 48.0) }
+fn Layout.ranking_step(self) -> F64 {
+  min((@wall(0).width - 6.0) / F64(@ranking_columns()), 48.0 + @number_width())
+}
 
-pub fn Layout.ranking_cell_size(self) -> F64 { min(@ranking_step() - 1.0, 38.0) }
+// On a tall street, each place has its number to its left.
+fn Layout.number_width(self) -> F64 {
+  if @shape == :tall { 8.5 } else { 0.0 }
+}
+
+pub fn Layout.ranking_cell_size(self) -> F64 { min(@ranking_step() - @number_width() - 1.0, 38.0) }
 
 // A ranking reads from the left, and then down.
 pub fn Layout.ranking_spot(self, house: Int, place: Int) -> Point {
   columns = @ranking_columns()
-  across = (F64(place % columns) - F64(columns - 1) / 2.0) * @ranking_step()
+  across = (F64(place % columns) - F64(columns - 1) / 2.0) * @ranking_step() + @number_width() / 2.0
   down = (F64(place / columns) - F64(@ranking_rows() - 1) / 2.0) * 40.0
 
   // A wide house has its captions below.
