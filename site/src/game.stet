@@ -137,13 +137,45 @@ pub fn Game.up_to(self, turns: Size) -> Game {
 pub fn Game.without(self, struck: Size) -> Game {
   require struck < @turns.size
   claim struck <= result.turns.size < @turns.size
+  claim identical(result.street_before(0), @street_before(0))
   claim identical(result.start, @start) and identical(result.turns[..struck], @turns[..struck])
   claim is_replay(result, struck, @turns[struck + 1..])
 
+  // Short of a win, no swap is lost, whichever ornaments stand in its gardens by then.
+  claim result.is_won() or every later in struck + 1..@turns.size {
+    @turns[later].move is not :swap(_, _)
+      or any at in struck..result.turns.size { result.turns[at].move == @turns[later].move }
+  }
+
   var game = @up_to(struck)
-  for later in struck + 1..@turns.size { _ = game.play(@turns[later].move) }
+  for later in struck + 1..@turns.size {
+    invariant struck <= game.turns.size < later
+    invariant identical(game.start, @start) and identical(game.turns[..struck], @turns[..struck])
+
+    // However the game goes on, the moves that have been tried so far are accounted for.
+    invariant every whole: Game {
+      if begins_with(whole, game) and is_replay(whole, game.turns.size, @turns[later..]) {
+        is_replay(whole, struck, @turns[struck + 1..])
+      }
+    }
+
+    invariant game.is_won() or every tried in struck + 1..later {
+      @turns[tried].move is not :swap(_, _)
+        or any at in struck..game.turns.size { game.turns[at].move == @turns[tried].move }
+    }
+
+    proof keeps_its_pieces(self, later)
+    proof keeps_its_pieces(game, game.turns.size)
+    _ = game.play(@turns[later].move)
+  }
 
   game
+}
+
+spec fn begins_with(whole: Game, part: Game) -> Bool {
+  identical(whole.start, part.start)
+    and part.turns.size <= whole.turns.size
+    and every i, turn in part.turns { identical(whole.turns[i], turn) }
 }
 
 // Whether the game's moves, from turn `at` to its end, are those of the `later` turns in order. One

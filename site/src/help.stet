@@ -53,7 +53,9 @@ pub view Help(on.close) {
     </ul>
     <div class="wide-only">
       <h3>"Keys"</h3>
-      <p>"Tab goes from one garden or fence to the next, and Enter picks it. They work on Strike out and Put it back too."</p>
+      <p>
+        "Tab goes from one garden or fence to the next, and Enter picks it. They work on Strike out and Put it back too."
+      </p>
       <shortcuts.Sheet commands={commands.all}/>
     </div>
   </dialog.Dialog>

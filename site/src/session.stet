@@ -187,11 +187,14 @@ pub fn take_step(step: Step) {
 
 // Moves count from 1, as they do in the gossip.
 pub fn strike_out(number: Int) {
+  claim identical(@before_strike, some(old @timeline))
+
+  before = copy @timeline
   leave_scene()
-  @before_strike = @timeline
-  @timeline = @timeline.without(number - 1)
+  @timeline = before.without(number - 1)
   save_new_game()
   celebrate()
+  @before_strike = before
 }
 
 pub fn put_back() {

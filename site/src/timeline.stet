@@ -194,6 +194,9 @@ pub fn Timeline.without(self, struck: Size) -> Timeline {
   claim is_replay(result.game, struck, @game.turns[struck + 1..])
 
   game = @game.without(struck)
+  proof same_turns_make_same_scenes(game, @game, struck)
+  proof row_only_grows(game, struck, game.turns.size)
+  proof row_only_grows(@game, struck, @game.turns.size)
   Timeline(game, moves: game.turns.size)
 }
 
@@ -214,6 +217,15 @@ proof fn row_only_grows(game: Game, fewer: Int, more: Int) {
   }
 
   if fewer < more { row_only_grows(game, fewer, more - 1) }
+}
+
+proof fn same_turns_make_same_scenes(a: Game, b: Game, moves: Int) {
+  require 0 <= moves <= min(a.turns.size, b.turns.size)
+  require identical(a.street_before(0), b.street_before(0))
+  require every i in 0..moves { identical(a.turns[i], b.turns[i]) }
+  claim identical(scenes_up_to(a, moves), scenes_up_to(b, moves))
+
+  if moves > 0 { same_turns_make_same_scenes(a, b, moves - 1) }
 }
 
 // Of the scenes that one move adds, only the last is settled.

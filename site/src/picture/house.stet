@@ -43,7 +43,9 @@ view Ranking(street: Street, layout: Layout, house: Size) {
       transform={spot.translation()}
     />
     if layout.shape == :tall {
-      <text class="place beside" x={spot.x - @size / 2.0 - 1.0} y={spot.y + 4.5}>"{place + 1}"</text>
+      <text class="place beside" x={spot.x - @size / 2.0 - 1.0} y={spot.y + 4.5}>
+        "{place + 1}"
+      </text>
     }
   }
 }
