@@ -149,9 +149,6 @@ pub fn Game.without(self, struck: Size) -> Game {
 
   var game = @up_to(struck)
   for later in struck + 1..@turns.size {
-    invariant struck <= game.turns.size < later
-    invariant identical(game.start, @start) and identical(game.turns[..struck], @turns[..struck])
-
     // However the game goes on, the moves that have been tried so far are accounted for.
     invariant every whole: Game {
       if begins_with(whole, game) and is_replay(whole, game.turns.size, @turns[later..]) {
