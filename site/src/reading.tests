@@ -1,5 +1,5 @@
 // Reads the picture of the street back, for page tests.
-import test_tabs { BrowserTab, css, open_blank_tab }
+import test_tabs { BrowserTab, css, open_blank_tab, wait }
 import ./ornament { Ornament }
 import ./street { Move }
 
@@ -76,6 +76,15 @@ pub fn verdict(tab: BrowserTab) -> Text { tab.texts(css(".verdict p")).join("") 
 pub fn exchange(tab: BrowserTab, a: Ornament, b: Ornament) {
   has = gardens(tab)
   swap(tab, has.find(a) else panic("it isn't there"), has.find(b) else panic("it isn't there"))
+}
+
+// Makes some of three swaps that don't win street 14, and lets the trades end after each.
+pub fn swap_on_street_14(tab: BrowserTab, from: Size = 0, to: Size = 2) {
+  swaps: List<(Ornament, Ornament)> = [(:globe, :flamingo), (:windmill, :cat), (:toadstool, :gnome)]
+  for (a, b) in swaps[from..to] {
+    exchange(tab, a, b)
+    wait(10s)
+  }
 }
 
 // A chime would move the test to Chromium, which is slower.
