@@ -1,6 +1,7 @@
 import test_tabs { BrowserTab, css, open_blank_tab, wait }
+import ./address
 import ./picture/layout { Point }
-import ./reading { fence, figure, scene, swap_on_street_14 }
+import ./reading { fence, figure, garden, make_move, scene, swap, swap_on_street_14 }
 
 with test_tabs
 
@@ -18,18 +19,20 @@ fn Player.new(pointer: Pointer, slug: Str) -> Player {
   Player { tab, pointer }
 }
 
-fn Player.press(self, at: Point, slide: F64 = 0.0) {
+fn Player.press(self, at: Point, slide: F64 = 0.0, held_for: Duration = 0s) {
   top = css(if @tab.count(css("dialog")) > 0 { "dialog" } else { "html" })
   box = @tab.bounding_box(top)
   (x, y) = (at.x - box.x, at.y - box.y)
   if @pointer == :finger {
     @tab.finger_down(top, x, y)
     if slide != 0.0 { @tab.finger_move(top, x + slide, y) }
+    wait(held_for)
     @tab.finger_up()
   } else {
     @tab.point_at(top, x, y)
     @tab.pointer_down()
     if slide != 0.0 { @tab.point_at(top, x + slide, y) }
+    wait(held_for)
     @tab.pointer_up()
   }
 }
@@ -80,4 +83,72 @@ test "a double tap on a sign only opens its street, though the second touch slid
   expect_street_14_as_left(player.tab)
   for _ in 0..2 { player.tab.click("Redo") }
   expect scene(player.tab) == "4 of 4" and figure(player.tab, "moves") == 2
+}
+
+// All that a press could change: what the page says, what's in hand, and what's kept.
+fn everything(tab: BrowserTab) -> List<Text> {
+  kept = tab.stored_keys(:local).filter_map(key => tab.stored(:local, key))
+  [tab.address(), tab.screen(), "{tab.count(css(".held"))} held"] + kept
+}
+
+// The ways in which a second press can go: how far it slides, and how long it's held.
+const slips: List<(F64, Duration)> = [(0.0, 0s), (12.0, 0s), (-110.0, 0s), (0.0, 1s), (12.0, 1s)]
+
+fn Player.expect_second_press_to_do_nothing(self, at: Point, slip: (F64, Duration)) {
+  before = everything(@tab)
+  @press(at)
+  wait(100ms)
+  after_one = everything(@tab)
+  expect after_one != before
+  @press(at.plus(3.0, 2.0), slide: slip.0, held_for: slip.1)
+  expect everything(@tab) == after_one
+  wait(1s)
+}
+
+test "whichever sign is pressed twice, the second press does nothing" {
+  set_time_limit(120s)
+  (player, slide) = (Player(:mouse, "street-14"), each(12.0, -110.0))
+  player.tab.click("Streets")
+  for box in player.tab.bounding_boxes(css(".sign")) {
+    at = Point { x: box.x + box.width / 2.0, y: box.y + box.height / 2.0 }
+    player.expect_second_press_to_do_nothing(at, (slide, 0s))
+    player.tab.click("Streets")
+  }
+}
+
+test "wherever a dialog is closed, and whatever is in hand, the second press does nothing" {
+  set_time_limit(120s)
+  player = Player(each(Pointer.mouse, Pointer.finger), "street-14")
+  (tab, dialog) = (player.tab, each("Streets", "How to play"))
+  swap_on_street_14(tab)
+  tab.click(garden(3))
+
+  // With a mouse, these lie outside either dialog, where a click closes it.
+  outside = ["Start over", "Undo", "Strike out move 1"].map(it => player.middle(it))
+  for slip in slips {
+    tab.click(dialog)
+    player.expect_second_press_to_do_nothing(player.middle("Close"), slip)
+    if player.pointer == :finger { continue }
+    for at in outside {
+      tab.click(dialog)
+      player.expect_second_press_to_do_nothing(at, slip)
+    }
+  }
+}
+
+// The next street begins at the top of the page, which brings its picture under the finger.
+test "after Next street or Surprise me, the second press does nothing" {
+  set_time_limit(120s)
+  (slug, button) = each(("street-13", "Next street"), ("street-15", "Surprise me"))
+  player = Player(each(Pointer.mouse, Pointer.finger), slug)
+  for move in (address.parse(slug) else panic("that's a street")).puzzle().solution {
+    make_move(player.tab, move)
+    player.tab.press("escape")
+  }
+
+  for slip in slips {
+    player.tab.visit("/#{slug}")
+    if player.pointer == :finger { player.tab.scroll_by(css("html"), 0.0, 290.0) }
+    player.expect_second_press_to_do_nothing(player.middle(button), slip)
+  }
 }
