@@ -9,6 +9,7 @@ import ./picture/board { Board }
 import ./picture/layout { Shape }
 import ./picture/ornaments
 import ./progress
+import ./second_press
 import ./session
 import ./sound
 import ./street_map { StreetMap }
@@ -33,6 +34,11 @@ type Dialog = map | help
 var open_dialog: Dialog? = none
 var shape = shape_for_window()
 
+fn close_dialog() {
+  @open_dialog = none
+  second_press.ignore()
+}
+
 task follow_window {
   loop {
     await Window.wait_for(["resize"])
@@ -41,7 +47,7 @@ task follow_window {
 }
 
 view Page() {
-  <div class="page light" on.keydown={commands.press(event)}>
+  <div class="page light" on.keydown={commands.press(event)} on.mount={second_press.listen()} on.pointerdown={second_press.begin(event)} on.pointerup={second_press.end(event)}>
     <title>"{session.puzzle.name} · Greener Over the Fence"</title>
     <ornaments.Definitions/>
     <div class="side">
@@ -58,8 +64,8 @@ view Page() {
       <Toolbar/>
     </main>
     match @open_dialog {
-      some(:map) => <StreetMap on.close={@open_dialog = none}/>
-      some(:help) => <Help on.close={@open_dialog = none}/>
+      some(:map) => <StreetMap on.close={close_dialog()}/>
+      some(:help) => <Help on.close={close_dialog()}/>
       none => {}
     }
     <tooltips.Tooltips/>

@@ -95,6 +95,7 @@ fn everything(tab: BrowserTab) -> List<Text> {
 const slips: List<(F64, Duration)> = [(0.0, 0s), (12.0, 0s), (-110.0, 0s), (0.0, 1s), (12.0, 1s)]
 
 fn Player.expect_second_press_to_do_nothing(self, at: Point, slip: (F64, Duration)) {
+  wait(1s)
   before = everything(@tab)
   @press(at)
   wait(100ms)
@@ -124,7 +125,7 @@ test "wherever a dialog is closed, and whatever is in hand, the second press doe
   tab.click(garden(3))
 
   // With a mouse, these lie outside either dialog, where a click closes it.
-  outside = ["Start over", "Undo", "Strike out move 1"].map(it => player.middle(it))
+  outside = ["Start over", "Hint", "Strike out move 1"].map(it => player.middle(it))
   for slip in slips {
     tab.click(dialog)
     player.expect_second_press_to_do_nothing(player.middle("Close"), slip)
@@ -151,4 +152,45 @@ test "after Next street or Surprise me, the second press does nothing" {
     if player.pointer == :finger { player.tab.scroll_by(css("html"), 0.0, 290.0) }
     player.expect_second_press_to_do_nothing(player.middle(button), slip)
   }
+}
+
+test "a press counts unless it's within both half a second and 40 pixels of the first" {
+  (delay, distance, moves) = each((490ms, 39.0, 0), (510ms, 39.0, 1), (100ms, 41.0, 1))
+  player = Player(:mouse, "street-14")
+  at = Point { x: 634.0, y: 498.0 }
+  player.tab.click("Streets")
+  player.press(at.plus(0.0, distance / 2.0))
+  wait(delay)
+  player.press(at.plus(0.0, -distance / 2.0), slide: 10.0)
+  expect figure(player.tab, "moves") == moves
+}
+
+test "quick picks on the street all count, even on the spot where it was just chosen" {
+  player = Player(each(Pointer.mouse, Pointer.finger), "street-14")
+  (tab, at) = (player.tab, player.middle(css("#garden-3 .handle")))
+  far = player.middle(css("#garden-0 .handle"))
+  tab.click("Streets")
+  if player.pointer == :finger { player.bring_sign_to(at) }
+  player.press(at)
+  for (place, held) in [(far, 1), (far, 0), (at, 1), (at, 0)] {
+    wait(100ms)
+    player.press(place)
+    expect tab.count(css(".piece.held")) == held
+  }
+}
+
+test "a key is never a first press or a second" {
+  player = Player(:mouse, "street-14")
+  for _ in 0..2 {
+    player.tab.click("Streets")
+    expect player.tab.count(css("dialog")) == 1
+    player.tab.press("escape")
+  }
+
+  player.tab.click("Streets")
+  at = player.middle("Close")
+  player.press(at)
+  player.press(at, slide: -110.0)
+  player.tab.press_in("Streets", "enter")
+  expect player.tab.count(css("dialog")) == 1
 }

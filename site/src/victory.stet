@@ -3,6 +3,7 @@ import icons { Icon }
 import ./commands { ignore_repeat }
 import ./picture/rosette { Prize }
 import ./puzzle { rosette_for }
+import ./second_press
 import ./session
 
 pub view Verdict() {
@@ -25,7 +26,13 @@ pub view Verdict() {
 // This takes the focus as it appears, so the key that won may still be down, and mustn't press it.
 pub view NextStreet() {
   if session.location.next() is some(next) {
-    <a class="button primary" href="#{next.slug()}" autofocus on.keydown={ignore_repeat(event)}>
+    <a
+      class="button primary"
+      href="#{next.slug()}"
+      autofocus
+      on.keydown={ignore_repeat(event)}
+      on.click={second_press.ignore()}
+    >
       <Icon name={icons.arrow_right}/>"Next street"
     </a>
   } else {
@@ -33,7 +40,10 @@ pub view NextStreet() {
       class="primary"
       autofocus
       on.keydown={ignore_repeat(event)}
-      on.click={session.open_a_surprise()}
+      on.click={
+        session.open_a_surprise()
+        second_press.ignore()
+      }
     >
       <Icon name={icons.dices}/>"Surprise me"
     </button>

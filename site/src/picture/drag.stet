@@ -174,4 +174,4 @@ fn forget() {
   @pointer_at = none
 }
 
-fn in_window(event: PointerEvent) -> Point { Point { x: event.client_x, y: event.client_y } }
+pub fn in_window(event: PointerEvent) -> Point { Point { x: event.client_x, y: event.client_y } }
