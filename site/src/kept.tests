@@ -1,9 +1,10 @@
 import random
-import test_tabs { BrowserTab, open_tab, role, wait }
+import test_tabs { BrowserTab, css, open_tab, role, wait }
 import ./fence
 import ./ornament { Ornament }
 import ./reading {
-  exchange, figure, garden, gardens, open_quietly, prompt, scene, sign, swap, verdict,
+  exchange, figure, garden, gardens, open_quietly, prompt, scene, sign, swap, swap_on_street_14,
+  verdict,
 }
 
 with test_tabs
@@ -149,6 +150,25 @@ test "on one street, no tab changes another's screen, and the last deed decides 
   (key, kept) = each(("left", "3 of 3"), ("u", "1 of 3"), ("r", "1 of 1"))
   first.press(key)
   expect scene(open_tab("/#street-13")) == kept and second.screen() == untouched
+}
+
+test "looking back in an old tab leaves a longer game, but a move there replaces it" {
+  first = open_quietly("/#street-14")
+  swap_on_street_14(first, to: 1)
+  second = open_tab("/#street-14")
+  swap_on_street_14(second, from: 1, to: 3)
+  second.close()
+  first.click("Back")
+  expect scene(first) == "1 of 2"
+  if each(false, true) {
+    play(first, :fountain, :duck)
+    first.reload()
+    expect figure(first, "moves") == 1 and first.is_disabled("Redo")
+    expect first.has_text(css(".deed p"), "duck")
+  } else {
+    first.reload()
+    expect scene(first) == "5 of 5" and figure(first, "moves") == 3 and figure(first, "green") == 3
+  }
 }
 
 test "a game is kept as it was first written, and a link doesn't carry it" {
