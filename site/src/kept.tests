@@ -171,6 +171,49 @@ test "looking back in an old tab leaves a longer game, but a move there replaces
   }
 }
 
+fn kept_moves(tab: BrowserTab, slug: Str) -> List<Move> {
+  json.decode<KeptGame>(tab.stored(:local, key_of(slug)) else return []).moves
+}
+
+// Returns false if there was nothing to press.
+fn click_if_there(tab: BrowserTab, button: Str) -> Bool {
+  if not tab.is_visible(button) or tab.is_disabled(button) { return false }
+  tab.click(button)
+  true
+}
+
+test "whatever two tabs do on a street, no step changes its kept moves, and any other deed decides" {
+  set_time_limit(120s)
+  var rng = random.new(each(0..4))
+  tabs = [open_quietly("/#street-14"), open_tab("/#street-14")]
+  visitor = open_tab("/#street-14")
+  for _ in 0..30 {
+    tab = tabs[rng.below(2)]
+    before = kept_moves(tab, "street-14")
+    match rng.below(10) {
+      0..=3 => {
+        tab.press(rng.sample(["left", "right", "u", "y"], 1)[0])
+        expect before.is_empty() or kept_moves(tab, "street-14") == before
+        tab.press("escape")
+        continue
+      }
+      4 => {
+        tab.reload()
+        continue
+      }
+      5 | 6 => {
+        button = rng.sample(["Strike out move 1", "Put it back", "Start over"], 1)[0]
+        if not click_if_there(tab, button) { continue }
+      }
+      else => swap(tab, rng.below(4), 4 + rng.below(4))
+    }
+
+    tab.press("escape")
+    visitor.reload()
+    expect scene(visitor) == scene(tab) and gardens(visitor) == gardens(tab)
+  }
+}
+
 test "a game is kept as it was first written, and a link doesn't carry it" {
   written = `{"order":1,"moves":[{"raise":{"low":0,"high":1}},`
     + `{"shift":[{"low":0,"high":1},{"low":0,"high":2}]},{"swap":[0,2]}],"moves_shown":3}`
