@@ -23,6 +23,9 @@ claim never uses Storage.set except [progress.record, kept.write, sound.toggle]
 // never do.
 claim never uses progress.record except [session.play, session.strike_out]
 
+// Only a move, a strike or Put it back keeps its game without asking what's there already.
+claim never uses kept.keep except [session.play, session.strike_out, session.put_back, kept.keep_step]
+
 // app.css stacks the page in one column at the same width and height.
 fn shape_for_window() -> Shape {
   if Window.matches_media("(max-width: 56rem) and (orientation: portrait)") { return :tall }

@@ -43,6 +43,11 @@ pub fn is_in_progress(address: Address, opening: Street) -> Bool {
   not game.turns.is_empty() and not game.is_won()
 }
 
+fn moves_of(timeline: Timeline) -> List<Move> { timeline.game.turns.map(turn => turn.move) }
+
+// What was left in storage when this tab last tried to keep a game, if there was no room.
+var outgrown: KeptGame? = none
+
 // If there's no room, whatever was kept before stays as it was.
 pub fn keep(address: Address, timeline: Timeline) {
   slug = address.slug()
@@ -51,12 +56,37 @@ pub fn keep(address: Address, timeline: Timeline) {
   game = KeptGame {
     // Only damage can bring the order to its limit, and that mustn't stop games being kept.
     order: Size.of(newest + 1) else newest,
-    moves: timeline.game.turns.map(turn => turn.move),
+    moves: moves_of(timeline),
     moves_shown: timeline.moves,
   }
 
-  if not write(slug, json.encode(game)) { return }
+  has_room = write(slug, json.encode(game))
+  @outgrown = if has_room { none } else { read(slug) }
+  if not has_room { return }
   for (oldest, _) in others[..max(others.size + 1 - most_games, 0)] { _ = write(oldest, none) }
+}
+
+// Keeps the scene that a step has reached, unless that would replace a different game.
+pub fn keep_step(address: Address, timeline: Timeline) {
+  if read(address.slug()) is some(kept)
+      and not step_may_replace(kept.moves, moves_of(timeline), is_outgrown: @outgrown == kept)
+      and reopen(address, timeline.game.street_before(0)) is not none {
+    return
+  }
+
+  keep(address, timeline)
+}
+
+// A step also catches up on this tab's own moves, if there was no room for them at the time.
+fn step_may_replace(kept: [Move], moves: [Move], is_outgrown: Bool) -> Bool {
+  // Stepping never costs a kept move.
+  claim if result {
+    kept.size <= moves.size and every i, move in kept { moves[i] == move }
+  }
+
+  claim if kept == moves { result }
+
+  if is_outgrown { moves.starts_with(kept) } else { kept.is_empty() or kept == moves }
 }
 
 pub fn forget(address: Address) { _ = write(address.slug(), none) }

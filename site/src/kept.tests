@@ -132,7 +132,7 @@ test "two tabs keep each other's games, and damage to one leaves the other" {
   expect scene(tab) == "3 of 3"
 }
 
-test "on one street, no tab changes another's screen, and the last deed decides what's kept" {
+test "on one street, no tab changes another's screen, and a step leaves the other's game kept" {
   (first, second) = (open_quietly("/#street-13"), open_tab("/#street-13"))
   exchange(first, :globe, :duck)
   expect scene(second) == "1 of 1"
@@ -147,9 +147,10 @@ test "on one street, no tab changes another's screen, and the last deed decides 
   wait(10s)
   expect scene(first) == "3 of 3" and open_tab("/#street-13").screen() == second.screen()
   untouched = second.screen()
-  (key, kept) = each(("left", "3 of 3"), ("u", "1 of 3"), ("r", "1 of 1"))
+  key = each("left", "u", "r")
   first.press(key)
-  expect scene(open_tab("/#street-13")) == kept and second.screen() == untouched
+  expect second.screen() == untouched
+  expect open_tab("/#street-13").screen() == if key == "r" { first.screen() } else { untouched }
 }
 
 test "looking back in an old tab leaves a longer game, but a move there replaces it" {
@@ -212,6 +213,45 @@ test "whatever two tabs do on a street, no step changes its kept moves, and any 
     visitor.reload()
     expect scene(visitor) == scene(tab) and gardens(visitor) == gardens(tab)
   }
+}
+
+test "a step is kept if the street has the same game, or none that can be reopened" {
+  tab = open_quietly("/#street-1")
+  swap(tab, 1, 3)
+  match each(0..4) {
+    0 => for key in ["u", "y"] { open_tab("/#street-1").press(key) }
+    1 => open_tab("/#street-1").press("r")
+    2 => tab.store(:local, "game/street-1", "?")
+    else =>
+      tab.store(:local, "game/street-1", `{"order":1,"moves":[{"swap":[1,9]}],"moves_shown":1}`)
+  }
+
+  tab.click("Back")
+  tab.reload()
+  expect scene(tab) == "1 of 2"
+}
+
+test "a step doesn't bring back a move that another tab struck out" {
+  tab = open_quietly("/#street-1")
+  for _ in 0..2 { swap(tab, 1, 3) }
+  open_tab("/#street-1").click("Strike out move 2")
+  tab.click("Back")
+  tab.reload()
+  expect scene(tab) == "2 of 2"
+}
+
+test "once there's room, a step keeps a move that had none, unless a kept move would be lost" {
+  (meanwhile, kept) = each(("nothing", "2 of 4"), ("undo", "2 of 2"), ("other tab", "1 of 2"))
+  tab = open_quietly("/#street-14")
+  swap_on_street_14(tab, to: 1)
+  tab.set_storage_full(true)
+  if meanwhile == "undo" { tab.click("Undo") }
+  swap_on_street_14(tab, from: 1)
+  tab.set_storage_full(false)
+  if meanwhile == "other tab" { open_tab("/#street-14").click("Undo") }
+  tab.click("Undo")
+  tab.reload()
+  expect scene(tab) == kept
 }
 
 test "a game is kept as it was first written, and a link doesn't carry it" {

@@ -182,7 +182,7 @@ pub fn take_step(step: Step) {
   if not @timeline.can_step(step) { return forget_bad_link() }
   leave_scene()
   @timeline.step(step)
-  kept.keep(@location, @timeline)
+  kept.keep_step(@location, @timeline)
 }
 
 // Moves count from 1, as they do in the gossip.
