@@ -1,10 +1,11 @@
 import random
 import test_tabs { BrowserTab, css, open_tab, role, wait }
+import ./address
 import ./fence
 import ./ornament { Ornament }
 import ./reading {
-  exchange, figure, garden, gardens, open_quietly, prompt, scene, sign, swap, swap_on_street_14,
-  verdict,
+  exchange, figure, garden, gardens, make_move, open_quietly, prompt, scene, sign, swap,
+  swap_on_street_14, verdict,
 }
 
 with test_tabs
@@ -91,6 +92,55 @@ test "the games of the last 30 streets are kept, and opening a street doesn't co
   move_on_lots(tab, 32, 32)
   expected = List.filled_by(29, i => "lot-{i + 4}") + ["lot-2"]
   expect kept_streets(tab) == expected.sorted()
+}
+
+fn solution_of(slug: Str) -> List<Move> {
+  (address.parse(slug) else panic("that's a street")).puzzle().solution
+}
+
+fn win_lots(tab: BrowserTab, first: Int, last: Int) {
+  for lot in first..=last {
+    tab.visit("/#lot-{lot}")
+    for move in solution_of("lot-{lot}") {
+      make_move(tab, move)
+      tab.press("escape")
+    }
+  }
+}
+
+fn scene_on(tab: BrowserTab, slug: Str) -> Text {
+  tab.visit("/#{slug}")
+  scene(tab)
+}
+
+test "thirty won games don't push out an unfinished one" {
+  set_time_limit(240s)
+  tab = open_quietly("/#street-14")
+  swap_on_street_14(tab, to: 1)
+  win_lots(tab, 1, 30)
+  expect scene_on(tab, "street-14") == "2 of 2" and scene_on(tab, "lot-1") == "1 of 1"
+  tab.visit("/#lot-2")
+  expect verdict(tab).contains("Gold.") and sign(tab, "street-14") == "par 3 · in progress"
+}
+
+test "a game that's just been won stays, but is the next to make way" {
+  set_time_limit(240s)
+  tab = open_quietly("/")
+  move_on_lots(tab, 1, 30)
+  tab.visit("/#street-1")
+  swap(tab, 0, 3)
+  tab.reload()
+  expect verdict(tab).contains("Gold.")
+  for (lot, moves) in [(1, 0), (2, 1)] {
+    tab.visit("/#lot-{lot}")
+    expect figure(tab, "moves") == moves
+  }
+
+  tab.visit("/#street-14")
+  swap_on_street_14(tab, to: 1)
+  expect scene_on(tab, "street-1") == "1 of 1"
+  tab.visit("/#lot-2")
+  expect figure(tab, "moves") == 1 and sign(tab, "street-1") == "par 1 · best 1"
 }
 
 test "Strike out and Put it back each make a game the newest" {
