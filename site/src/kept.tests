@@ -418,3 +418,88 @@ test "games that can't make enough room for a result are put back, and the page 
   tab.visit("/#lot-1")
   expect figure(tab, "moves") == 1
 }
+
+type Kind = damaged | won | unfinished
+
+// Stores games of every kind on the first lots, as the first version wrote them, and each left at
+// its opening. Returns them oldest first.
+fn store_old_games(tab: BrowserTab, edit rng: random.Rng, count: Size) -> List<(Text, Kind)> {
+  var games = List<(Text, Kind)>()
+  for order, lot in rng.sample(List.filled_by(count, i => i + 1), count) {
+    solution = solution_of("lot-{lot}")
+    (kind, moves) = match rng.below(8) {
+      0 => (Kind.damaged, Text("?"))
+      1 => (Kind.damaged, json.encode([Move.swap(0, 0)]))
+      2 | 3 => (Kind.won, json.encode(solution))
+      else => (Kind.unfinished, json.encode(solution[..1]))
+    }
+
+    tab.store(
+      :local,
+      "game/lot-{lot}",
+      `{"order":` + "{order + 1}" + `,"moves_shown":0,"moves":` + moves + "}",
+    )
+    games.push(("lot-{lot}", kind))
+  }
+
+  games
+}
+
+// Whether only the games that are first to go have gone. Damaged ones may go in any order.
+fn went_in_order(games: [(Text, Kind)], left: [Text]) -> Bool {
+  sound = games.filter(it => it.1 == :won) + games.filter(it => it.1 == :unfinished)
+  stays = sound.map(it => left.has(it.0))
+  has_damaged = games.any(it => it.1 == :damaged and left.has(it.0))
+  stays == stays.sorted() and not (has_damaged and stays.has(false))
+}
+
+test "for the limit, damaged games go first, then won ones, and then unfinished, oldest first" {
+  set_time_limit(120s)
+  var rng = random.new(each(0..3))
+  tab = open_quietly("/")
+  var games = store_old_games(tab, edit rng, 30)
+  for number in 1..=15 {
+    slug = "street-{number}"
+    solution = solution_of(slug)
+    moves = if rng.below(3) == 0 { solution[..] } else { solution[..1] }
+    tab.visit("/#{slug}")
+    for move in moves {
+      make_move(tab, move)
+      tab.press("escape")
+    }
+
+    if rng.below(2) == 0 { tab.press("u") }
+    left = kept_streets(tab)
+    expect left.size == 30 and left.has(slug) and went_in_order(games, left)
+    games.retain(it => left.has(it.0))
+    games.push((slug, if moves.size == solution.size { :won } else { :unfinished }))
+  }
+}
+
+// Damaged results have to be set aside, so the longer they are, the more room a save takes.
+test "games give up their room to a result in the same order" {
+  set_time_limit(120s)
+  length = each(100, 300, 500, 700)
+  var rng = random.new(length)
+  tab = open_quietly("/#street-1")
+  tab.store(:local, "results", "?".repeat(length))
+  games = store_old_games(tab, edit rng, 20)
+  fill_storage(tab)
+  swap(tab, 0, 3)
+  left = kept_streets(tab)
+  expect tab.stored(:local, "results") == `{"fewest_moves":{"street-1":1}}`
+  expect games.any(it => left.has(it.0)) and games.any(it => not left.has(it.0))
+  expect went_in_order(games, left)
+}
+
+test "the game that earns a result is a won one, so it gives up its room before an unfinished one" {
+  tab = open_quietly("/")
+  move_on_lots(tab, 1, 1)
+  tab.visit("/#street-1")
+  for _ in 0..2 { swap(tab, 1, 3) }
+  fill_storage(tab)
+  swap(tab, 0, 3)
+  expect kept_streets(tab) == ["lot-1"]
+  tab.reload()
+  expect sign(tab, "street-1") == "par 1 · best 3"
+}
