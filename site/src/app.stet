@@ -24,7 +24,12 @@ claim never uses Storage.set except [progress.record, kept.write, sound.toggle]
 claim never uses progress.record except [session.play, session.strike_out]
 
 // Only a move, a strike or Put it back keeps its game without asking what's there already.
-claim never uses kept.keep except [session.play, session.strike_out, session.put_back, kept.keep_step]
+claim never uses kept.keep except [
+  session.play,
+  session.strike_out,
+  session.put_back,
+  kept.keep_step,
+]
 
 // app.css stacks the page in one column at the same width and height.
 fn shape_for_window() -> Shape {
@@ -50,7 +55,13 @@ task follow_window {
 }
 
 view Page() {
-  <div class="page light" on.keydown={commands.press(event)} on.mount={second_press.listen()} on.pointerdown={second_press.begin(event)} on.pointerup={second_press.end(event)}>
+  <div
+    class="page light"
+    on.keydown={commands.press(event)}
+    on.mount={second_press.listen()}
+    on.pointerdown={second_press.begin(event)}
+    on.pointerup={second_press.end(event)}
+  >
     <title>"{session.puzzle.name} · Greener Over the Fence"</title>
     <ornaments.Definitions/>
     <div class="side">

@@ -9,8 +9,9 @@ pub const most_games = 30
 const prefix = "game/"
 
 // Only the moves are kept, and the rules make the scenes again. The game that was played last has
-// the highest `order`, whatever the device's clock says.
-data KeptGame { order: Size, moves: List<Move>, moves_shown: Size }
+// the highest `order`, whatever the device's clock says. `is_won` saves making up thirty streets to
+// find a game that can make way, but earlier versions didn't write it.
+data KeptGame { order: Size, moves: List<Move>, moves_shown: Size, is_won: Bool? = none }
 KeptGame is Json { is_saved = true }
 
 pub fn key_of(slug: Str) -> Text { "{prefix}{slug}" }
@@ -26,10 +27,8 @@ pub fn write(slug: Str, text: Str?) -> Bool {
   Storage.set(:local, key_of(slug), text)
 }
 
-// The streets that have a kept game, with its order. Any that can't be read come first.
-fn oldest_first() -> List<(Text, Size)> {
-  slugs = Storage.keys(:local).filter_map(key => Text(try key.strip_prefix(prefix)))
-  slugs.map(slug => (copy slug, read(slug)?.order else 0)).sorted_by(game => game.1)
+fn kept_slugs() -> List<Text> {
+  Storage.keys(:local).filter_map(key => Text(try key.strip_prefix(prefix)))
 }
 
 // This is none unless the street has a kept game that can be read, and that the rules allow.
@@ -51,19 +50,26 @@ var outgrown: KeptGame? = none
 // If there's no room, whatever was kept before stays as it was.
 pub fn keep(address: Address, timeline: Timeline) {
   slug = address.slug()
-  others = oldest_first().filter(game => game.0 != slug)
-  newest = others.last()?.1 else 0
+  others = kept_slugs().filter(other => other != slug)
+  newest = others.filter_map(other => read(other)?.order).max() else 0
   game = KeptGame {
     // Only damage can bring the order to its limit, and that mustn't stop games being kept.
     order: Size.of(newest + 1) else newest,
     moves: moves_of(timeline),
     moves_shown: timeline.moves,
+    is_won: timeline.game.is_won(),
   }
 
   has_room = write(slug, json.encode(game))
   @outgrown = if has_room { none } else { read(slug) }
-  if not has_room { return }
-  for (oldest, _) in others[..max(others.size + 1 - most_games, 0)] { _ = write(oldest, none) }
+  if has_room and others.size >= most_games { cut_down(others, to: most_games - 1) }
+}
+
+fn cut_down(slugs: [Text], to: Size) {
+  for slug in slugs { note_ending(slug) }
+  for game in first_to_go(slugs.map(slug => listing(slug)))[..slugs.size - to] {
+    _ = write(game.slug, none)
+  }
 }
 
 // Keeps the scene that a step has reached, unless that would replace a different game.
@@ -91,15 +97,69 @@ fn step_may_replace(kept: [Move], moves: [Move], is_outgrown: Bool) -> Bool {
 
 pub fn forget(address: Address) { _ = write(address.slug(), none) }
 
-// Gives up games, oldest first, until `save` succeeds. If it never does, as many as still fit are
-// put back.
-pub fn make_room(save: fn() -> Bool) {
+// Gives up games until `save` succeeds. If it never does, as many as still fit are put back.
+pub fn make_room(just_won: Address, save: fn() -> Bool) {
+  // What's kept on this street is about to be replaced by the win.
+  won = Listing { slug: just_won.slug(), ending: :won, order: Size.largest() }
+  games = kept_slugs().map(slug => if slug == won.slug { won } else { listing(slug) })
   var given_up = List<(Text, Text?)>()
-  for (slug, _) in oldest_first() {
-    given_up.push((slug, Storage.get(:local, key_of(slug))))
-    _ = write(slug, none)
+  for game in first_to_go(games) {
+    given_up.push((game.slug, Storage.get(:local, key_of(game.slug))))
+    _ = write(game.slug, none)
     if save() { return }
   }
 
   for (slug, text) in given_up.reversed() { _ = write(slug, text) }
+}
+
+// Games make way in the order of these cases.
+type Ending = damaged | won | unfinished
+
+data Listing { slug: Text, ending: Ending, order: Size }
+
+fn first_to_go(games: [Listing]) -> List<Listing> {
+  claim is_permutation(result, games)
+  claim every later in 0..result.size {
+    every earlier in 0..later {
+      (goes, stays) = (result[earlier], result[later])
+
+      // An unfinished game never makes way while a won one could, nor either before a damaged one.
+      (if goes.ending == :unfinished { stays.ending == :unfinished })
+        and (if stays.ending == :damaged { goes.ending == :damaged })
+        and (if goes.ending == stays.ending { goes.order <= stays.order })
+    }
+  }
+
+  games.sorted_by(game => (Int(game.ending), game.order))
+}
+
+fn listing(slug: Str) -> Listing {
+  game = read(slug) else return Listing { slug, ending: :damaged, order: 0 }
+  ending: Ending = match (if game.is_won is none {
+    replays_to_win(slug, game)
+  } else {
+    game.is_won
+  }) {
+    some(true) => :won
+    some(false) => :unfinished
+    none => :damaged
+  }
+
+  Listing { slug, ending, order: game.order }
+}
+
+// This is none if the game can't be played again.
+fn replays_to_win(slug: Str, game: KeptGame) -> Bool? {
+  opening = try address.parse(slug)?.puzzle().street
+  Timeline.replay(opening, game.moves, game.moves_shown)?.game.is_won()
+}
+
+// Brings a game from an earlier version up to date, so that it's played again only once.
+fn note_ending(slug: Str) {
+  game = read(slug) else return
+  if game.is_won is not none { return }
+  is_won = replays_to_win(slug, game) else return
+
+  // That was slow enough for another tab to have played on.
+  if read(slug) == game { _ = write(slug, json.encode(KeptGame { ..game, is_won })) }
 }

@@ -72,7 +72,7 @@ test "after any moves and steps, a reload shows what skipping the trades would" 
   }
 }
 
-test "the games of the last 30 streets are kept, and opening a street doesn't count" {
+test "the last 30 unfinished games are kept, and opening a street doesn't count" {
   set_time_limit(120s)
   tab = open_quietly("/")
   move_on_lots(tab, 1, 31)
@@ -304,14 +304,22 @@ test "once there's room, a step keeps a move that had none, unless a kept move w
   expect scene(tab) == kept
 }
 
-test "a game is kept as it was first written, and a link doesn't carry it" {
+test "a game is kept as it was first written, with its ending, and a link doesn't carry it" {
   written = `{"order":1,"moves":[{"raise":{"low":0,"high":1}},`
     + `{"shift":[{"low":0,"high":1},{"low":0,"high":2}]},{"swap":[0,2]}],"moves_shown":3}`
   tab = open_quietly("/#street-3")
   for (low, high) in [(0, 1), (0, 1), (0, 2)] { tab.click(reading.fence(low, high)) }
   swap(tab, 0, 2)
-  expect tab.stored(:local, "game/street-3") == written and tab.address() == "/#street-3"
-  expect scene(open_tab(tab.address(), browser: "friend")) == "1 of 1"
+  expect tab.stored(:local, "game/street-3") == written.replace(":3}", `:3,"is_won":false}`)
+  expect tab.address() == "/#street-3"
+  friend = open_tab(tab.address(), browser: "friend")
+  expect scene(friend) == "1 of 1"
+
+  // The first version's games have no ending, and still reopen.
+  friend.store(:local, "game/street-3", written)
+  friend.reload()
+  tab.press("escape")
+  expect friend.screen().contains("You swapped") and scene(friend) == scene(tab)
 }
 
 // Swapping houses 0 and 3 wins street 1, which has four houses and no hedge.
@@ -378,6 +386,7 @@ fn fill_storage(tab: BrowserTab, spare: Int = 0) {
 }
 
 test "with storage full, the oldest game gives up its room to a result" {
+  set_time_limit(120s)
   tab = open_quietly("/")
   move_on_lots(tab, 1, 10)
   fill_storage(tab)
@@ -473,6 +482,12 @@ test "for the limit, damaged games go first, then won ones, and then unfinished,
     expect left.size == 30 and left.has(slug) and went_in_order(games, left)
     games.retain(it => left.has(it.0))
     games.push((slug, if moves.size == solution.size { :won } else { :unfinished }))
+  }
+
+  // The old games that are left still reopen, and needn't be played again to find their endings.
+  for (slug, kind) in games.filter(it => it.0.starts_with("lot")) {
+    expect json.decode<KeptGame>(tab.stored(:local, key_of(slug)) else "").is_won == (kind == :won)
+    expect scene_on(tab, slug).starts_with("1 of") and not tab.is_disabled("Redo")
   }
 }
 

@@ -64,7 +64,7 @@ pub fn record(address: Address, game: Game, par: Int) {
   // The map never shows a surprise again, so its result would only take up room.
   if address is :surprise(_) { return }
   @scores.push(Score { slug: address.slug(), moves: game.turns.size, par })
-  if not save() { kept.make_room(() => save()) }
+  if not save() { kept.make_room(address, () => save()) }
 }
 
 fn save() -> Bool {
