@@ -2,7 +2,8 @@
 import test_tabs { BrowserTab, css, open_tab, wait }
 import ./ornament { Ornament }
 import ./reading {
-  exchange, fence, figure, garden, gardens, open_quietly, prompt, scene, sign, swap, verdict,
+  exchange, fence, figure, garden, gardens, open_quietly, prompt, scene, sign, swap,
+  swap_on_street_14, verdict,
 }
 
 with test_tabs
@@ -154,6 +155,24 @@ test "Put it back outlasts steps, hints and picks, but not Start over or another
   }
 
   expect not tab.is_visible("Put it back")
+}
+
+test "Start over forgets the kept game, but Put it back restores it until a reload" {
+  tab = open_quietly("/#street-14")
+  swap_on_street_14(tab, to: 3)
+  tab.click("Strike out move 3")
+  for _ in 0..2 { tab.press("r") }
+  expect scene(tab) == "1 of 1" and sign(tab, "street-14") == "par 3"
+  expect tab.is_visible("Put it back") and tab.count(css("#left-out")) == 0
+  tab.click("Put it back")
+  for _ in 0..2 {
+    expect tally(tab) == ("4 of 4", 2, 4) and not tab.is_visible("Put it back")
+    tab.reload()
+  }
+
+  tab.click("Start over")
+  tab.reload()
+  expect scene(tab) == "1 of 1" and not tab.is_visible("Put it back")
 }
 
 test "moves that can't be made again are counted, and come back with the one that was struck out" {
