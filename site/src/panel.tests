@@ -1,4 +1,5 @@
 // Striking a move out of the gossip, and putting it back.
+import random
 import test_tabs { BrowserTab, css, open_tab, wait }
 import ./ornament { Ornament }
 import ./reading {
@@ -173,6 +174,45 @@ test "Start over forgets the kept game, but Put it back restores it until a relo
   tab.click("Start over")
   tab.reload()
   expect scene(tab) == "1 of 1" and not tab.is_visible("Put it back")
+}
+
+// What the page shows of the game and the scene.
+fn view_of(tab: BrowserTab) -> (Text, List<Ornament>, List<Text>) {
+  (scene(tab), gardens(tab), tab.texts(css(".gossip li p")))
+}
+
+test "after any play, Put it back restores what was there before the last strike or Start over" {
+  set_time_limit(120s)
+  var rng = random.new(each(0..4))
+  tab = open_quietly("/#street-14")
+  var remembered: (Text, List<Ornament>, List<Text>)? = none
+  for _ in 0..40 {
+    before = view_of(tab)
+    match rng.below(8) {
+      0 => tab.press(rng.sample(["left", "right", "u", "y", "escape"], 1)[0])
+      1 | 2 => {
+        if not tab.is_disabled("Start over") { remembered = before }
+        tab.press("r")
+        expect scene(tab) == "1 of 1" and tab.stored(:local, "game/street-14") is none
+      }
+      3 => if tab.is_visible("Strike out move 1") {
+        tab.click("Strike out move 1")
+        remembered = before
+      }
+      4 | 5 => if remembered.take() is some(expected) {
+        tab.click("Put it back")
+        wait(10s)
+        expect view_of(tab) == expected and tab.stored(:local, "game/street-14") is not none
+      }
+      else => {
+        tab.press("escape")
+        swap(tab, rng.below(4), 4 + rng.below(4))
+        remembered = none
+      }
+    }
+
+    expect tab.is_visible("Put it back") == (remembered is not none)
+  }
 }
 
 test "moves that can't be made again are counted, and come back with the one that was struck out" {

@@ -207,6 +207,13 @@ pub fn put_back() {
 }
 
 pub fn start_over() {
+  // A game that's started over can be put back, and with no moves there's nothing to remember.
+  claim if (old @timeline).game.turns.is_empty() {
+    identical(@before_strike, old @before_strike)
+  } else {
+    identical(@before_strike, some(old @timeline))
+  }
+
   leave_scene()
   if not @can_start_over { return }
   @timeline = Timeline(Game(@puzzle.street))
