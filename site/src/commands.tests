@@ -27,6 +27,7 @@ test "the help explains Strike out and Put it back" {
   tab = open_tab("/")
   tab.click("How to play")
   for button in ["Strike out", "Put it back"] { expect tab.has_text(css(".help ol"), button) }
+  expect tab.has_text(css(".help ol"), "from before your last strike or Start over")
 }
 
 test "Escape skips the trades" {

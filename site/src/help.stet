@@ -29,11 +29,11 @@ pub view Help(on.close) {
       </li>
       <li>
         <strong>"You can step through the scenes. "</strong>
-        "Each move and each round of trades is a scene. Back and Forward go one scene and stay there. Undo and Redo go to the nearest one where no ring is waiting, and Skip to the end of the trades. A new move drops the later scenes, and Start over forgets them all."
+        "Each move and each round of trades is a scene. Back and Forward go one scene and stay there. Undo and Redo go to the nearest one where no ring is waiting, and Skip to the end of the trades. A new move drops the later scenes, and Start over forgets them all, though Put it back then restores them."
       </li>
       <li>
         <strong>"You can strike out a wasted move. "</strong>
-        "Strike out, beside a move in the gossip, takes it out of your game. The later moves are made again on the same gardens and fences, and any that can no longer be made go too. Put it back restores the game from before your last strike."
+        "Strike out, beside a move in the gossip, takes it out of your game. The later moves are made again on the same gardens and fences, and any that can no longer be made go too. Put it back restores the game from before your last strike or Start over."
       </li>
       <li>
         <strong>"You win when nobody is green. "</strong>

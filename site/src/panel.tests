@@ -1,4 +1,4 @@
-// Striking a move out of the gossip, and putting it back.
+// Striking a move out of the gossip, and putting it or a whole game back.
 import random
 import test_tabs { BrowserTab, css, open_tab, wait }
 import ./ornament { Ornament }
@@ -126,7 +126,7 @@ test "a strike that wins in more moves than the best result leaves that result" 
 
 test "Put it back saves no result" {
   tab = play("street-1", [(:flamingo, :fountain)])
-  tab.click("Strike out move 1")
+  tab.click(each("Strike out move 1", "Start over"))
   tab.store(:local, "results", none)
   tab.click("Put it back")
   expect verdict(tab).contains("Gold.") and tab.stored(:local, "results") is none
@@ -142,15 +142,15 @@ test "Put it back takes back only the last strike" {
   expect (scene(tab), deeds(tab), gardens(tab)) == before and not tab.is_visible("Put it back")
 }
 
-test "Put it back outlasts steps, hints and picks, but not Start over or another street" {
+test "Put it back outlasts steps, hints and picks, but not a move or another street" {
   tab = win_avalanche_in_three()
-  tab.click("Strike out move 2")
+  tab.click(each("Strike out move 2", "Start over"))
   for key in ["left", "right", "u", "y", "h", "escape"] { tab.press(key) }
   swap(tab, 0, 0)
   tab.visit("/#nowhere")
   expect tab.is_visible("Put it back")
   if each(true, false) {
-    tab.click("Start over")
+    swap(tab, 0, 1)
   } else {
     for slug in ["street-1", "street-13"] { tab.visit("/#{slug}") }
   }
@@ -229,8 +229,20 @@ test "moves that can't be made again are counted, and come back with the one tha
 
   // There's nothing to start over.
   tab.press("r")
+  expect tab.count(css("#left-out")) == 1
   tab.click("Put it back")
   expect tab.screen() == before
+}
+
+test "Start over takes the place of a strike, and of its line about later moves" {
+  tab = open_quietly("/#street-3")
+  for (low, high) in [(0, 1), (0, 1), (0, 2), (0, 2), (0, 1)] { tab.click(fence(low, high)) }
+  tab.click("Strike out move 2")
+  expect tab.count(css("#left-out")) == 1
+  tab.click("Start over")
+  expect tab.count(css("#left-out")) == 0
+  tab.click("Put it back")
+  expect figure(tab, "moves") == 1 and not tab.is_visible("Put it back")
 }
 
 test "a strike that wins early is saved in the moves that it took" {

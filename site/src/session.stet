@@ -26,8 +26,12 @@ pub var held: Spot? = none
 pub var notice: Notice? = none
 pub var hint: Hint? = none
 
-// The game and the scene from before the last strike, for as long as they can be put back.
-var before_strike: Timeline? = none
+// The game and the scene from before the last strike or Start over. `moves_left_out` counts the
+// later moves that a strike couldn't make again.
+data Remembered { timeline: Timeline, moves_left_out: Int = 0 }
+
+// This lasts for as long as it can be put back.
+var remembered: Remembered? = none
 
 pub live residents = cast.of_street(@puzzle.name, @puzzle.street.size())
 
@@ -35,12 +39,9 @@ pub live shown = @timeline.street()
 pub live moves = @timeline.moves
 pub live is_ring_waiting = not @timeline.is_settled()
 pub live is_won = @timeline.is_won()
-pub live can_start_over = @timeline.scene_count() > 1
-pub live can_put_back = @before_strike is not none
-
-// How many later moves the last strike couldn't make again.
-pub live moves_left_out =
-  @before_strike.map(before => before.game.turns.size - 1 - @timeline.game.turns.size) else 0
+pub live can_start_over = not @timeline.game.turns.is_empty()
+pub live can_put_back = @remembered is not none
+pub live moves_left_out = @remembered?.moves_left_out else 0
 
 // The game is always the puzzle's own, and what's in hand or hinted at belongs to the scene shown.
 tested claim @timeline.game.street_before(0) == @puzzle.street
@@ -49,8 +50,8 @@ tested claim if @held is some(spot) { not @is_ring_waiting and hand.has_piece(@s
 tested claim if @hint is some(:suggestion(move, _)) { not @is_ring_waiting and @shown.allows(move) }
 
 // What can be put back is a longer game on the same street.
-tested claim if @before_strike is some(before) {
-  before.game.street_before(0) == @puzzle.street and @moves_left_out >= 0
+tested claim if @remembered?.timeline.game is some(before) {
+  before.street_before(0) == @puzzle.street and before.turns.size > @timeline.game.turns.size
 }
 
 fn game_on(address: Address, opening: Street) -> Timeline {
@@ -67,7 +68,7 @@ task follow_address {
     @location = wanted
     @puzzle = wanted.puzzle()
     @timeline = game_on(wanted, @puzzle.street)
-    @before_strike = none
+    @remembered = none
     Window.scroll("html", 0, 0)
   }
 
@@ -135,7 +136,7 @@ pub fn put_down() {
 fn play(move: Move) {
   if not @timeline.play(move) { return }
   @hint = none
-  @before_strike = none
+  @remembered = none
   sound.play(:move)
   save_new_game()
   show_trades()
@@ -187,38 +188,37 @@ pub fn take_step(step: Step) {
 
 // Moves count from 1, as they do in the gossip.
 pub fn strike_out(number: Int) {
-  claim identical(@before_strike, some(old @timeline))
+  claim @remembered is some(it) and identical(it.timeline, old @timeline)
 
   before = copy @timeline
   leave_scene()
   @timeline = before.without(number - 1)
   save_new_game()
   celebrate()
-  @before_strike = before
+  left_out = before.game.turns.size - 1 - @timeline.game.turns.size
+  @remembered = Remembered { timeline: before, moves_left_out: left_out }
 }
 
 pub fn put_back() {
-  claim if old @before_strike is some(before) { identical(@timeline, before) }
+  claim if old @remembered is some(before) { identical(@timeline, before.timeline) }
 
-  before = @before_strike.take() else return
+  before = @remembered.take() else return
   leave_scene()
-  @timeline = before
+  @timeline = before.timeline
   kept.keep(@location, @timeline)
 }
 
 pub fn start_over() {
-  // A game that's started over can be put back, and with no moves there's nothing to remember.
-  claim if (old @timeline).game.turns.is_empty() {
-    identical(@before_strike, old @before_strike)
-  } else {
-    identical(@before_strike, some(old @timeline))
+  claim if not (old @timeline).game.turns.is_empty() {
+    @remembered is some(it) and identical(it.timeline, old @timeline)
   }
 
+  before = copy @timeline
   leave_scene()
-  if not @can_start_over { return }
+  if before.game.turns.is_empty() { return }
   @timeline = Timeline(Game(@puzzle.street))
-  @before_strike = none
   kept.forget(@location)
+  @remembered = Remembered { timeline: before }
 }
 
 // Drops everything that belongs to the street as it's shown now.
