@@ -1,6 +1,8 @@
 import test_tabs { BrowserTab, css, open_tab, wait }
 import ./address
-import ./reading { figure, garden, make_move, places_of, swap, verdict }
+import ./reading {
+  exchange, figure, garden, make_move, open_quietly, places_of, scene, swap, verdict,
+}
 import ./street { Move }
 import ./village
 
@@ -73,6 +75,22 @@ test "however a key brings on the win, it takes a new press to leave the street"
 
   tab.press(if slug.starts_with("lot") { key } else { "enter" })
   expect tab.address() != "/#{slug}" and figure(tab, "moves") == 0
+}
+
+test "one Enter too many on Forward or Redo stays on the win" {
+  tab = open_quietly("/#street-8")
+  exchange(tab, :globe, :fountain)
+  wait(10s)
+  exchange(tab, :fountain, :duck)
+  wait(10s)
+  tab.click("Strike out move 1")
+  for (button, presses) in [("Forward", 6), ("Redo", 2)] {
+    tab.click("Undo")
+    tab.focus(button)
+    for _ in 0..presses { tab.press("enter") }
+    expect tab.address() == "/#street-8" and scene(tab) == "5 of 5"
+    expect verdict(tab).contains("Gold.") and tab.is_visible("Put it back")
+  }
 }
 
 test "the whole village can be won in par, one street after another" {
