@@ -93,6 +93,37 @@ test "one Enter too many on Forward or Redo stays on the win" {
   }
 }
 
+// Street 1 is won at once, and the others after trades, which a step may cut short.
+test "no step gives the focus to the way out, but the next move that wins does" {
+  set_time_limit(120s)
+  (slug, way_out) =
+    each(("street-1", "Next street"), ("street-8", "Next street"), ("lot-42", "Surprise me"))
+  tab = open_quietly("/#{slug}")
+  moves = (address.parse(slug) else panic("that's a street")).puzzle().solution
+  for move in moves[..moves.size - 1] { make(tab, move) }
+  for (control, key) in [
+    ("Forward", "enter"), ("Redo", "space"), ("Hint", "right"), (garden(0), "y"),
+  ] {
+    for is_cut_short in [false, true] {
+      make_move(tab, moves[moves.size - 1])
+      if not is_cut_short or not tab.is_visible("Skip") {
+        wait(20s)
+        expect tab.is_focused(way_out)
+        tab.press("u")
+      }
+
+      tab.focus(control)
+      for _ in 0..5 { tab.press(key) }
+      expect tab.address() == "/#{slug}" and verdict(tab) != "" and not tab.is_focused(way_out)
+      won = tab.screen()
+      for later in ["enter", "h", "escape", "enter"] { tab.press(later) }
+      wait(20s)
+      expect tab.screen() == won and not tab.is_focused(way_out)
+      tab.press("u")
+    }
+  }
+}
+
 test "the whole village can be won in par, one street after another" {
   set_time_limit(120s)
   tab = open_tab("/")
