@@ -26,6 +26,9 @@ pub var held: Spot? = none
 pub var notice: Notice? = none
 pub var hint: Hint? = none
 
+// Whether the last step reached a win, and nothing has been done since.
+pub var has_stepped_to_win = false
+
 // The game and the scene from before the last strike or Start over. `moves_left_out` counts the
 // later moves that a strike couldn't make again.
 data Remembered { timeline: Timeline, moves_left_out: Int = 0 }
@@ -183,6 +186,7 @@ pub fn take_step(step: Step) {
   if not @timeline.can_step(step) { return forget_bad_link() }
   leave_scene()
   @timeline.step(step)
+  @has_stepped_to_win = @is_won
   kept.keep_step(@location, @timeline)
 }
 
@@ -226,4 +230,5 @@ fn leave_scene() {
   put_down()
   show_trades.stop()
   @hint = none
+  @has_stepped_to_win = false
 }

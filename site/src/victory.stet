@@ -23,13 +23,17 @@ pub view Verdict() {
   </div>
 }
 
-// This takes the focus as it appears, so the key that won may still be down, and mustn't press it.
+// This may take the focus as it appears, so the key that won may still be down, and mustn't press
+// it.
 pub view NextStreet() {
+  // After a step the focus stays where it is, since the next Enter is meant for another step.
+  var takes_focus = not session.has_stepped_to_win
+
   if session.location.next() is some(next) {
     <a
       class="button primary"
       href="#{next.slug()}"
-      autofocus
+      autofocus={@takes_focus}
       on.keydown={ignore_repeat(event)}
       on.click={second_press.ignore()}
     >
@@ -38,7 +42,7 @@ pub view NextStreet() {
   } else {
     <button
       class="primary"
-      autofocus
+      autofocus={@takes_focus}
       on.keydown={ignore_repeat(event)}
       on.click={
         session.open_a_surprise()
