@@ -29,7 +29,7 @@ pub view Help(on.close) {
       </li>
       <li>
         <strong>"You can step through the scenes. "</strong>
-        "Each move and each round of trades is a scene. Back and Forward go one scene and stay there. Undo and Redo go to the nearest one where no ring is waiting, and Skip to the end of the trades. A new move drops the later scenes, and Start over forgets them all, though Put it back then restores them."
+        "Each move and each round of trades is a scene. Back and Forward go one scene and stay there. Undo and Redo go to the nearest one where no ring is waiting, and Skip to the end of the trades. A new move drops the later scenes. Start over forgets the whole game, and Put it back, in the gossip, then restores it."
       </li>
       <li>
         <strong>"You can strike out a wasted move. "</strong>

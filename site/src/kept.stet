@@ -9,8 +9,8 @@ pub const most_games = 30
 const prefix = "game/"
 
 // Only the moves are kept, and the rules make the scenes again. The game that was played last has
-// the highest `order`, whatever the device's clock says. `is_won` saves making up thirty streets to
-// find a game that can make way, but earlier versions didn't write it.
+// the highest `order`, whatever the device's clock says. Making up a street to play its game again
+// is slow, so `is_won` is noted too. Earlier versions left it out.
 data KeptGame { order: Size, moves: List<Move>, moves_shown: Size, is_won: Bool? = none }
 KeptGame is Json { is_saved = true }
 
@@ -135,11 +135,8 @@ fn first_to_go(games: [Listing]) -> List<Listing> {
 
 fn listing(slug: Str) -> Listing {
   game = read(slug) else return Listing { slug, ending: :damaged, order: 0 }
-  ending: Ending = match (if game.is_won is none {
-    replays_to_win(slug, game)
-  } else {
-    game.is_won
-  }) {
+  is_won = if game.is_won is none { replays_to_win(slug, game) } else { game.is_won }
+  ending: Ending = match is_won {
     some(true) => :won
     some(false) => :unfinished
     none => :damaged

@@ -23,8 +23,7 @@ pub view Verdict() {
   </div>
 }
 
-// This may take the focus as it appears, so the key that won may still be down, and mustn't press
-// it.
+// A winning move gives this the focus. The key that won may still be down, and mustn't press it.
 pub view NextStreet() {
   // After a step the focus stays where it is, since the next Enter is meant for another step.
   var takes_focus = not session.has_stepped_to_win
