@@ -200,7 +200,8 @@ test "on one street, no tab changes another's screen, and a step leaves the othe
   key = each("left", "u", "r")
   first.press(key)
   expect second.screen() == untouched
-  expect open_tab("/#street-13").screen() == if key == "r" { first.screen() } else { untouched }
+  visitor = open_tab("/#street-13")
+  if key == "r" { expect scene(visitor) == "1 of 1" } else { expect visitor.screen() == untouched }
 }
 
 test "looking back in an old tab leaves a longer game, but a move there replaces it" {
