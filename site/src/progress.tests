@@ -1,4 +1,4 @@
-import test_tabs { BrowserTab, css, open_blank_tab, open_tab, role }
+import test_tabs { BrowserTab, css, open_blank_tab, open_tab, role, wait }
 import ./reading { fence, figure, swap }
 
 with test_tabs
@@ -131,6 +131,9 @@ fn begin(tab: BrowserTab, slug: Str) {
   tab.click("Streets")
   tab.click(css("a[href='#{slug}']"))
   tab.press("r")
+
+  // Any sooner, the page would ask where the next press is, which would move the test to Chromium.
+  wait(1s)
 }
 
 // Returns the street that was won, if any.
