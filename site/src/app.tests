@@ -1,8 +1,6 @@
 import test_tabs { BoundingBox, BrowserTab, css, open_tab }
-import ./reading {
-  arrows, fence, figure, garden, gardens, make_move, marked, open_quietly, prompt, ranking, swap,
-  verdict,
-}
+import ./playing { make_move, open_quietly, swap }
+import ./reading { arrows, fence, figure, garden, gardens, marked, prompt, ranking, verdict }
 import ./village
 
 with test_tabs
@@ -194,7 +192,6 @@ test "a screen reader hears what the picture says of a garden" {
 
 test "clicking about at random breaks nothing" {
   set_time_limit(120s)
-  tab = open_tab("/#street-{each(4, 9, 15)}")
-  tab.click("Turn sound off")
+  tab = open_quietly("/#street-{each(4, 9, 15)}")
   tab.run_random_steps(60)
 }

@@ -1,5 +1,6 @@
 import test_tabs { css, open_tab, role }
-import ./reading { figure, gardens, prompt, swap }
+import ./playing { swap }
+import ./reading { figure, gardens, prompt }
 
 with test_tabs
 

@@ -1,4 +1,5 @@
 import test_tabs { css, open_tab }
+import ./playing { open_quietly }
 import ./reading { fence, garden, prompt }
 import ./village
 
@@ -60,8 +61,7 @@ test "a hint marks its spots until the next move" with test_tabs {
 }
 
 test "a hint goes when its street does, by Undo, Start over or a link" with test_tabs {
-  tab = open_tab("/#street-5")
-  tab.click("Turn sound off")
+  tab = open_quietly("/#street-5")
   tab.click(fence(0, 1))
   tab.click("Hint")
   expect prompt(tab).starts_with("Peace is") and tab.count(css(".hinted")) > 0

@@ -1,22 +1,15 @@
 import random
 import test_tabs { BrowserTab, css, open_tab, role, wait }
-import ./address
 import ./fence
-import ./ornament { Ornament }
-import ./reading {
-  exchange, figure, garden, gardens, make_move, open_quietly, prompt, scene, sign, swap,
-  swap_on_street_14, verdict,
+import ./playing {
+  exchange, open_quietly, play_and_skip, play_swaps, sign, solution_of, swap, swap_on_street_14,
 }
+import ./reading { figure, garden, gardens, prompt, scene, verdict }
 
 with test_tabs
 
 fn kept_streets(tab: BrowserTab) -> List<Text> {
   tab.stored_keys(:local).filter_map(key => Text(try key.strip_prefix("game/")))
-}
-
-fn play(tab: BrowserTab, a: Ornament, b: Ornament) {
-  exchange(tab, a, b)
-  wait(10s)
 }
 
 fn move_on_lots(tab: BrowserTab, first: Int, last: Int) {
@@ -28,8 +21,7 @@ fn move_on_lots(tab: BrowserTab, first: Int, last: Int) {
 
 test "a street that's left at a ring reopens at the end of its trades, with its later scenes" {
   tab = open_quietly("/#lot-42")
-  play(tab, :gnome, :cat)
-  play(tab, :windmill, :fountain)
+  play_swaps(tab, [(:gnome, :cat), (:windmill, :fountain)])
   for _ in 0..3 { tab.click("Back") }
   expect scene(tab) == "2 of 5"
   tab.visit("/#street-1")
@@ -94,17 +86,10 @@ test "the last 30 unfinished games are kept, and opening a street doesn't count"
   expect kept_streets(tab) == expected.sorted()
 }
 
-fn solution_of(slug: Str) -> List<Move> {
-  (address.parse(slug) else panic("that's a street")).puzzle().solution
-}
-
 fn win_lots(tab: BrowserTab, first: Int, last: Int) {
   for lot in first..=last {
     tab.visit("/#lot-{lot}")
-    for move in solution_of("lot-{lot}") {
-      make_move(tab, move)
-      tab.press("escape")
-    }
+    play_and_skip(tab, solution_of("lot-{lot}"))
   }
 }
 
@@ -213,7 +198,7 @@ test "looking back in an old tab leaves a longer game, but a move there replaces
   first.click("Back")
   expect scene(first) == "1 of 2"
   if each(false, true) {
-    play(first, :fountain, :duck)
+    play_swaps(first, [(:fountain, :duck)])
     first.reload()
     expect figure(first, "moves") == 1 and first.is_disabled("Redo")
     expect first.has_text(css(".deed p"), "duck")
@@ -473,11 +458,7 @@ test "for the limit, damaged games go first, then won ones, and then unfinished,
     solution = solution_of(slug)
     moves = if rng.below(3) == 0 { solution[..] } else { solution[..1] }
     tab.visit("/#{slug}")
-    for move in moves {
-      make_move(tab, move)
-      tab.press("escape")
-    }
-
+    play_and_skip(tab, moves)
     if rng.below(2) == 0 { tab.press("u") }
     left = kept_streets(tab)
     expect left.size == 30 and left.has(slug) and went_in_order(games, left)

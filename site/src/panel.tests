@@ -2,30 +2,15 @@
 import random
 import test_tabs { BrowserTab, css, open_tab, wait }
 import ./ornament { Ornament }
-import ./reading {
-  exchange, fence, figure, garden, gardens, open_quietly, prompt, scene, sign, swap,
-  swap_on_street_14, verdict,
-}
+import ./playing { exchange, open_quietly, play, play_swaps, sign, swap, swap_on_street_14 }
+import ./reading { fence, figure, garden, gardens, scene, tally, verdict }
 
 with test_tabs
 
-// Makes these swaps, and lets the trades end after each.
-fn play(slug: Str, swaps: [(Ornament, Ornament)]) -> BrowserTab {
-  tab = open_quietly("/#{slug}")
-  for (a, b) in swaps {
-    exchange(tab, a, b)
-    wait(10s)
-  }
-
-  tab
-}
-
 fn win_avalanche_in_three() -> BrowserTab {
-  play("street-13", [(:globe, :gnome), (:gnome, :duck), (:globe, :toadstool)])
-}
-
-fn tally(tab: BrowserTab) -> (Text, Int, Int) {
-  (scene(tab), figure(tab, "moves"), figure(tab, "green"))
+  tab = open_quietly("/#street-13")
+  play_swaps(tab, [(:globe, :gnome), (:gnome, :duck), (:globe, :toadstool)])
+  tab
 }
 
 fn deeds(tab: BrowserTab) -> List<Text> { tab.texts(css(".deed p")) }
@@ -60,7 +45,8 @@ test "a strike that spoils a win leaves the best result alone, and can be put ba
 }
 
 test "the moves beyond the scene that's shown are made again too, and put back too" {
-  tab = play("street-8", [(:globe, :fountain), (:fountain, :duck)])
+  tab = open_quietly("/#street-8")
+  play_swaps(tab, [(:globe, :fountain), (:fountain, :duck)])
   expect verdict(tab).contains("Silver.")
   tab.click("Undo")
   expect scene(tab) == "2 of 5" and deeds(tab).size == 1
@@ -73,7 +59,8 @@ test "the moves beyond the scene that's shown are made again too, and put back t
 }
 
 test "striking out a hedge makes it spare again, and striking out a swap leaves the hedge" {
-  tab = play("street-5", [(:flamingo, :gnome)])
+  tab = open_quietly("/#street-5")
+  play_swaps(tab, [(:flamingo, :gnome)])
   tab.click("Fence between Ms. Abara and Mr. Obi")
   tab.click("Strike out move 2")
   expect tally(tab) == ("3 of 3", 1, 1)
@@ -105,7 +92,8 @@ test "striking out the only move stops its trades, and forgets the game" {
 }
 
 test "both buttons clear the hand and the hint" {
-  tab = play("street-1", [(:gnome, :fountain), (:gnome, :fountain)])
+  tab = open_quietly("/#street-1")
+  play_swaps(tab, [(:gnome, :fountain), (:gnome, :fountain)])
   for button in ["Strike out move 2", "Put it back"] {
     tab.click("Hint")
     tab.click(garden(2))
@@ -116,7 +104,8 @@ test "both buttons clear the hand and the hint" {
 }
 
 test "a strike that wins in more moves than the best result leaves that result" {
-  tab = play("street-1", [(:flamingo, :fountain)])
+  tab = open_quietly("/#street-1")
+  play_swaps(tab, [(:flamingo, :fountain)])
   tab.click("Start over")
   for _ in 0..2 { swap(tab, 1, 3) }
   swap(tab, 0, 3)
@@ -125,7 +114,8 @@ test "a strike that wins in more moves than the best result leaves that result" 
 }
 
 test "Put it back saves no result" {
-  tab = play("street-1", [(:flamingo, :fountain)])
+  tab = open_quietly("/#street-1")
+  play_swaps(tab, [(:flamingo, :fountain)])
   tab.click(each("Strike out move 1", "Start over"))
   tab.store(:local, "results", none)
   tab.click("Put it back")
@@ -247,11 +237,7 @@ test "Start over takes the place of a strike, and of its line about later moves"
 
 test "a strike that wins early is saved in the moves that it took" {
   tab = open_quietly("/#street-8")
-  for (a, b) in [(0, 1), (3, 4), (1, 2)] {
-    swap(tab, a, b)
-    wait(10s)
-  }
-
+  play(tab, [:swap(0, 1), :swap(3, 4), :swap(1, 2)])
   tab.click("Strike out move 1")
   expect tally(tab) == ("5 of 5", 1, 0) and sign(tab, "street-8") == "par 1 · best 1"
   expect tab.is_visible("1 later move could no longer be made, and went too.")

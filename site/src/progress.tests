@@ -1,31 +1,28 @@
-import test_tabs { BrowserTab, css, open_blank_tab, open_tab, role, wait }
-import ./reading { fence, figure, swap }
+import test_tabs { BrowserTab, css, open_tab, role, wait }
+import ./playing { open_quietly, play_and_skip, quiet_tab, signs, swap }
+import ./reading { fence, figure }
 
 with test_tabs
 
 fn open_with(key: Str, saved: Str, address: Str = "/") -> BrowserTab {
-  tab = open_blank_tab()
-
-  // A chime would move the test to Chromium, which is slower.
-  tab.store(:local, "sound", "false")
+  tab = quiet_tab()
   tab.store(:local, key, saved)
   tab.visit(address)
   tab
 }
 
-// What the map says under the names of the first five streets, after their sizes.
-fn signs(tab: BrowserTab) -> List<Text> {
-  tab.click("Streets")
-  lines = tab.texts(css(".sign small"))[..5].map(it => Text(it.cut_text("houses · ").1 else it))
-  expect tab.count(css(".sign .rosette")) == lines.count(it => it.contains("best"))
-  tab.click("Close")
-  lines
+// The signs of the first five streets. No other may show a result.
+fn first_signs(tab: BrowserTab) -> List<Text> {
+  lines = signs(tab, "a.sign")
+  expect not lines[5..].any(line => line.contains("best"))
+  lines[..5].list()
 }
 
 test "results that an earlier version saved are still read, and a win keeps the rest" {
   tab = open_with("results", `{"fewest_moves":{"street-2":4,"street-5":2,"street-99":1}}`)
   swap(tab, 0, 3)
-  expect signs(tab) == ["par 1 · best 1", "par 1 · best 4", "par 1", "par 1", "par 2 · best 2"]
+  expect first_signs(tab)
+    == ["par 1 · best 1", "par 1 · best 4", "par 1", "par 1", "par 2 · best 2"]
   expect tab.stored(:local, "results")
     == `{"fewest_moves":{"street-2":4,"street-5":2,"street-99":1,"street-1":1}}`
 }
@@ -41,7 +38,7 @@ test "results that can't be read are set aside, and the next win is saved" {
   expect tab.address() == "/#street-1"
   swap(tab, 0, 3)
   tab.reload()
-  expect signs(tab) == ["par 1 · best 1", "par 1", "par 1", "par 1", "par 2"]
+  expect first_signs(tab) == ["par 1 · best 1", "par 1", "par 1", "par 1", "par 2"]
   expect tab.stored(:local, "results.unread") == damaged
 }
 
@@ -49,10 +46,11 @@ test "one entry that can't be read hides no other, and the next win sets the old
   damaged = `{"fewest_moves":{"street-1":1,"street-2":4,"street-3":"x"}}`
   tab = open_with("results", damaged)
   expect tab.address() == "/#street-3"
-  expect signs(tab) == ["par 1 · best 1", "par 1 · best 4", "par 1", "par 1", "par 2"]
+  expect first_signs(tab) == ["par 1 · best 1", "par 1 · best 4", "par 1", "par 1", "par 2"]
   tab.click(fence(1, 2))
   tab.reload()
-  expect signs(tab) == ["par 1 · best 1", "par 1 · best 4", "par 1 · best 1", "par 1", "par 2"]
+  expect first_signs(tab)
+    == ["par 1 · best 1", "par 1 · best 4", "par 1 · best 1", "par 1", "par 2"]
   expect tab.stored(:local, "results.unread") == damaged
 }
 
@@ -62,10 +60,10 @@ test "a result under par can't be real, so it earns nothing and a real win repla
     `{"fewest_moves":{"street-1":0,"street-2":-3,"street-4":2,"street-5":1}}`,
   )
   expect tab.address() == "/#street-1"
-  expect signs(tab) == ["par 1", "par 1", "par 1", "par 1 · best 2", "par 2"]
+  expect first_signs(tab) == ["par 1", "par 1", "par 1", "par 1 · best 2", "par 2"]
   for (a, b) in [(1, 3), (1, 3), (0, 3)] { swap(tab, a, b) }
   tab.reload()
-  expect signs(tab) == ["par 1 · best 3", "par 1", "par 1", "par 1 · best 2", "par 2"]
+  expect first_signs(tab) == ["par 1 · best 3", "par 1", "par 1", "par 1 · best 2", "par 2"]
 }
 
 test "a visit begins at the first gap in the results, or at the start if there's none" {
@@ -89,7 +87,7 @@ test "with storage full, a win still counts, the player is told, and nothing sav
   swap(tab, 0, 3)
   expect figure(tab, "green") == 0 and tab.is_visible("Next street")
   expect tab.has_text(role(:alert), "Your changes couldn't be saved on this device.")
-  expect signs(tab) == ["par 1 · best 1", "par 1 · best 4", "par 1", "par 1", "par 2"]
+  expect first_signs(tab) == ["par 1 · best 1", "par 1 · best 4", "par 1", "par 1", "par 2"]
   expect tab.stored(:local, "results") == saved
 
   // Once there's room, the next win saves both.
@@ -98,7 +96,8 @@ test "with storage full, a win still counts, the player is told, and nothing sav
   tab.click(css("a[href='#street-3']"))
   tab.click(fence(1, 2))
   tab.reload()
-  expect signs(tab) == ["par 1 · best 1", "par 1 · best 4", "par 1 · best 1", "par 1", "par 2"]
+  expect first_signs(tab)
+    == ["par 1 · best 1", "par 1 · best 4", "par 1 · best 1", "par 1", "par 2"]
 }
 
 test "a tab that once found storage full saves again, though another tab has saved since" {
@@ -110,7 +109,8 @@ test "a tab that once found storage full saves again, though another tab has sav
   tab.click("Next street")
   swap(tab, 0, 1)
   tab.reload()
-  expect signs(tab) == ["par 1 · best 1", "par 1 · best 1", "par 1 · best 1", "par 1", "par 2"]
+  expect first_signs(tab)
+    == ["par 1 · best 1", "par 1 · best 1", "par 1 · best 1", "par 1", "par 2"]
 }
 
 test "a tab with a win that's waiting for room still hears what another tab saves" {
@@ -119,7 +119,7 @@ test "a tab with a win that's waiting for room still hears what another tab save
   swap(tab, 0, 3)
   tab.set_storage_full(false)
   other.click(fence(1, 2))
-  expect signs(tab) == ["par 1 · best 1", "par 1", "par 1 · best 1", "par 1", "par 2"]
+  expect first_signs(tab) == ["par 1 · best 1", "par 1", "par 1 · best 1", "par 1", "par 2"]
 }
 
 type Player = first | second
@@ -190,7 +190,7 @@ test "in any order of wins, reloads and full storage, two tabs lose no win that 
 
   // Each tab's map has what's saved, and its own wins that are still waiting for room.
   for player, tab in tabs {
-    shown = signs(tab)
+    shown = first_signs(tab)
     for (line, slug) in [(0, "street-1"), (2, "street-3")] {
       best = fewest(saved + waiting[player], slug).map(moves => " · best {moves}")
       expect shown[line] == "par 1{best else ""}"
@@ -206,20 +206,11 @@ test "a worse win doesn't replace a better one that another tab saved unheard" {
 }
 
 test "a win on a street of the day is saved under its date, and one on a surprise isn't" {
-  tab = open_tab("/#lot-42")
-  tab.click("Turn sound off")
-  for (a, b) in [(1, 4), (0, 4)] {
-    swap(tab, a, b)
-    tab.press("escape")
-  }
-
+  tab = open_quietly("/#lot-42")
+  play_and_skip(tab, [:swap(1, 4), :swap(0, 4)])
   expect figure(tab, "green") == 0 and tab.stored(:local, "results") is none
   tab.visit("/#day-2027-01-09")
-  for (a, b) in [(2, 3), (0, 5)] {
-    swap(tab, a, b)
-    tab.press("escape")
-  }
-
+  play_and_skip(tab, [:swap(2, 3), :swap(0, 5)])
   expect tab.stored(:local, "results") is none
   tab.click(fence(1, 2))
   expect tab.stored(:local, "results") == `{"fewest_moves":{"day-2027-01-09":3}}`
@@ -265,10 +256,10 @@ fn expect_good_entries_to_last(entries: [Entry]) {
   written = entries.map(it => "\"street-{it.street}\":{it.value.written()}")
   saved = `{"fewest_moves":{` + written.join(",") + "}}"
   tab = open_with("results", saved, "/#street-1")
-  expect signs(tab) == signs_for(entries)
+  expect first_signs(tab) == signs_for(entries)
   swap(tab, 0, 3)
   tab.reload()
-  expect signs(tab) == signs_for(entries + [Entry { street: 1, value: :count(1) }])
+  expect first_signs(tab) == signs_for(entries + [Entry { street: 1, value: :count(1) }])
   if entries.any(it => it.value is :damaged(_)) {
     expect tab.stored(:local, "results.unread") == saved
   }

@@ -1,7 +1,7 @@
-import test_tabs { BrowserTab, css, open_blank_tab, wait }
-import ./address
+import test_tabs { BrowserTab, css, wait }
 import ./picture/layout { Point }
-import ./reading { fence, figure, garden, make_move, scene, swap, swap_on_street_14 }
+import ./playing { play_and_skip, quiet_tab, solution_of, swap_on_street_14 }
+import ./reading { fence, figure, garden, scene }
 
 with test_tabs
 
@@ -11,8 +11,7 @@ type Pointer = mouse | finger
 data Player { tab: BrowserTab, pointer: Pointer }
 
 fn Player.new(pointer: Pointer, slug: Str) -> Player {
-  tab = open_blank_tab()
-  tab.store(:local, "sound", "false")
+  tab = quiet_tab()
   if pointer == :finger { tab.add_touch_screen() }
   if pointer == :finger { tab.resize(390, 664) } else { tab.resize(1280, 800) }
   tab.visit("/#{slug}")
@@ -142,11 +141,7 @@ test "after Next street or Surprise me, the second press does nothing" {
   set_time_limit(120s)
   (slug, button) = each(("street-13", "Next street"), ("street-15", "Surprise me"))
   player = Player(each(Pointer.mouse, Pointer.finger), slug)
-  for move in (address.parse(slug) else panic("that's a street")).puzzle().solution {
-    make_move(player.tab, move)
-    player.tab.press("escape")
-  }
-
+  play_and_skip(player.tab, solution_of(slug))
   for slip in slips {
     player.tab.visit("/#{slug}")
     if player.pointer == :finger { player.tab.scroll_by(css("html"), 0.0, 290.0) }

@@ -1,8 +1,6 @@
 import test_tabs { BrowserTab, css, open_tab, wait }
-import ./reading {
-  arrows, exchange, fence, figure, garden, gardens, open_quietly, prompt, scene, sign, swap,
-  verdict,
-}
+import ./playing { exchange, open_quietly, play_swaps, sign, swap }
+import ./reading { arrows, fence, figure, garden, gardens, prompt, scene, tally, verdict }
 
 with test_tabs
 
@@ -107,14 +105,9 @@ test "trades that were skipped don't play again" {
   expect gardens(tab) == [:gnome, :duck, :flamingo, :fountain] and not tab.is_visible("Skip")
 }
 
-fn tally(tab: BrowserTab) -> (Text, Int, Int) {
-  (scene(tab), figure(tab, "moves"), figure(tab, "green"))
-}
-
 test "Back and Forward go through a win's trades a scene at a time" {
   tab = open_tab("/#street-8")
-  exchange(tab, :globe, :duck)
-  wait(10s)
+  play_swaps(tab, [(:globe, :duck)])
   expect scene(tab) == "5 of 5" and verdict(tab).contains("Gold.")
   tab.click("Back")
   for _ in 0..2 {
@@ -137,8 +130,7 @@ test "Back and Forward go through a win's trades a scene at a time" {
 
 test "Back stops a winning move's trades, though its result is saved" {
   tab = open_quietly("/#street-13")
-  exchange(tab, :globe, :duck)
-  wait(10s)
+  play_swaps(tab, [(:globe, :duck)])
   first_story = remarks(tab)
   exchange(tab, :gnome, :toadstool)
   tab.click("Back")
@@ -155,8 +147,7 @@ test "Back stops a winning move's trades, though its result is saved" {
 
 test "a hint or a pick drops no scene, and a move drops all the later ones" {
   tab = open_quietly("/#street-5")
-  exchange(tab, :flamingo, :gnome)
-  wait(10s)
+  play_swaps(tab, [(:flamingo, :gnome)])
   tab.click("Fence between Ms. Abara and Mr. Obi")
   expect scene(tab) == "4 of 4" and verdict(tab).contains("Gold.")
   for (button, expected) in [("Undo", "3 of 4"), ("Undo", "1 of 4"), ("Redo", "3 of 4")] {
@@ -177,8 +168,7 @@ test "a hint or a pick drops no scene, and a move drops all the later ones" {
 // Two moves on street 13, with one round of trades and then two.
 fn win_avalanche() -> BrowserTab {
   tab = open_quietly("/#street-13")
-  exchange(tab, :globe, :duck)
-  wait(10s)
+  play_swaps(tab, [(:globe, :duck)])
   exchange(tab, :gnome, :toadstool)
   tab
 }

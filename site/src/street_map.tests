@@ -1,5 +1,6 @@
 import test_tabs { BrowserTab, css, open_blank_tab, open_tab, role, wait }
-import ./reading { figure, garden, gardens, open_quietly, prompt, sign, swap }
+import ./playing { open_quietly, play, sign, swap }
+import ./reading { figure, garden, gardens, prompt }
 
 with test_tabs
 
@@ -169,8 +170,7 @@ test "an address with no link in it brings no message" {
 
 test "a link that names no street leaves the open one as it was" {
   tab = open_tab("/#street-5")
-  swap(tab, 0, 1)
-  wait(10s)
+  play(tab, [:swap(0, 1)])
   before = gardens(tab)
   tab.visit("/#street-99")
   expect street_name(tab) == "Curtain Twitch Court" and gardens(tab) == before
@@ -222,12 +222,8 @@ fn reach(tab: BrowserTab, moment: Moment) {
 
 test "at any point in a game, a bad link changes only the line, until the player does something" {
   moment = each(Moment.in_hand, :hinted, :trading, :won)
-  (tab, twin) = (open_tab("/#street-2"), open_tab("/#street-2", browser: "twin"))
-  for it in [tab, twin] {
-    it.click("Turn sound off")
-    reach(it, moment)
-  }
-
+  (tab, twin) = (open_quietly("/#street-2"), open_quietly("/#street-2", browser: "twin"))
+  for it in [tab, twin] { reach(it, moment) }
   tab.visit("/#lot-4x2")
   expect prompt(tab) == no_street and tab.address() == twin.address()
   expect gardens(tab) == gardens(twin) and figure(tab, "moves") == figure(twin, "moves")
@@ -247,8 +243,7 @@ test "at any point in a game, a bad link changes only the line, until the player
 }
 
 test "the message about a link outlasts the trades, and comes back for the same link" {
-  tab = open_tab("/#street-5")
-  tab.click("Turn sound off")
+  tab = open_quietly("/#street-5")
   swap(tab, 0, 1)
   for _ in 0..2 {
     tab.visit("/#street-99")

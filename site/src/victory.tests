@@ -1,9 +1,6 @@
-import test_tabs { BrowserTab, css, open_tab, wait }
-import ./address
-import ./reading {
-  exchange, figure, garden, make_move, open_quietly, places_of, scene, swap, verdict,
-}
-import ./street { Move }
+import test_tabs { css, open_tab, wait }
+import ./playing { make_move, open_quietly, places_of, play, play_swaps, solution_of, swap }
+import ./reading { figure, garden, scene, verdict }
 import ./village
 
 with test_tabs
@@ -26,19 +23,13 @@ test "the win isn't announced until the last ring has traded" {
 }
 
 test "the Enter that skips the last trades doesn't also press Surprise me" {
-  tab = open_tab("/#lot-42")
-  tab.click("Turn sound off")
-  make(tab, :swap(1, 4))
+  tab = open_quietly("/#lot-42")
+  play(tab, [:swap(1, 4)])
   tab.press_in(garden(0), "enter")
   tab.press_in(garden(4), "enter")
   tab.press("enter")
   expect tab.address() == "/#lot-42"
   expect verdict(tab) == "Peace in 2 moves! Gold. It can't be done in fewer."
-}
-
-fn make(tab: BrowserTab, move: Move) {
-  make_move(tab, move)
-  wait(20s)
 }
 
 // Street 1 and lot 40 are won at once, and the others after trades. A lot ends in a button, and
@@ -54,10 +45,9 @@ test "however a key brings on the win, it takes a new press to leave the street"
     ("lot-42", "Skip"),
   )
   (key, repeats) = (each("enter", "space"), each(0, 3))
-  tab = open_tab("/#{slug}")
-  tab.click("Turn sound off")
-  moves = (address.parse(slug) else panic("that's a street")).puzzle().solution
-  for move in moves[..moves.size - 1] { make(tab, move) }
+  tab = open_quietly("/#{slug}")
+  moves = solution_of(slug)
+  play(tab, moves[..moves.size - 1])
 
   var places = places_of(moves[moves.size - 1])
   if skip_at != "" { places.push(skip_at) }
@@ -79,10 +69,7 @@ test "however a key brings on the win, it takes a new press to leave the street"
 
 test "one Enter too many on Forward or Redo stays on the win" {
   tab = open_quietly("/#street-8")
-  exchange(tab, :globe, :fountain)
-  wait(10s)
-  exchange(tab, :fountain, :duck)
-  wait(10s)
+  play_swaps(tab, [(:globe, :fountain), (:fountain, :duck)])
   tab.click("Strike out move 1")
   for (button, presses) in [("Forward", 6), ("Redo", 2)] {
     tab.click("Undo")
@@ -99,8 +86,8 @@ test "no step gives the focus to the way out, but the next move that wins does" 
   (slug, way_out) =
     each(("street-1", "Next street"), ("street-8", "Next street"), ("lot-42", "Surprise me"))
   tab = open_quietly("/#{slug}")
-  moves = (address.parse(slug) else panic("that's a street")).puzzle().solution
-  for move in moves[..moves.size - 1] { make(tab, move) }
+  moves = solution_of(slug)
+  play(tab, moves[..moves.size - 1])
   for (control, key) in [
     ("Forward", "enter"), ("Redo", "space"), ("Hint", "right"), (garden(0), "y"),
   ] {
@@ -126,10 +113,9 @@ test "no step gives the focus to the way out, but the next move that wins does" 
 
 test "the whole village can be won in par, one street after another" {
   set_time_limit(120s)
-  tab = open_tab("/")
-  tab.click("Turn sound off")
+  tab = open_quietly("/")
   for number in 1..=village.size {
-    for move in village.numbered(number).solution { make(tab, move) }
+    play(tab, village.numbered(number).solution)
     expect figure(tab, "green") == 0 and figure(tab, "moves") == figure(tab, "par")
     if number < village.size { tab.click("Next street") }
   }

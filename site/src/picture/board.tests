@@ -2,7 +2,8 @@
 // with none of the game's own code.
 import random
 import test_tabs { BoundingBox, BrowserTab, css, open_tab, wait }
-import ../reading { arrows, figure, gardens, ranking, swap }
+import ../playing { open_quietly, swap }
+import ../reading { arrows, figure, gardens, ranking }
 
 with test_tabs
 
@@ -76,8 +77,7 @@ fn make_a_random_move(tab: BrowserTab, edit rng: random.Rng) {
 test "whatever is played, every stage of the picture keeps the rules" {
   set_time_limit(120s)
   number = each(13, 14, 15)
-  tab = open_tab("/#street-{number}")
-  tab.click("Turn sound off")
+  tab = open_quietly("/#street-{number}")
   rankings = List.filled_by(8, house => ranking(tab, house))
   var rng = random.new(number), moves = 0, rounds = 0
   while moves < 12 or rounds < 2 {
@@ -113,9 +113,8 @@ test "ornaments, neighbors and arrowheads are drawn in the right gardens" {
 }
 
 test "a hedge is drawn between the two gardens that it divides" {
-  tab = open_tab("/#street-9")
+  tab = open_quietly("/#street-9")
   tab.set_reduced_motion(true)
-  tab.click("Turn sound off")
   for (low, high) in [(3, 5), (2, 3)] {
     tab.click(reading.fence(low, high))
     wait(10s)

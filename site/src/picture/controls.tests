@@ -1,5 +1,6 @@
 import test_tabs { BrowserTab, css, open_tab }
 import ../fence
+import ../playing { open_quietly }
 import ../reading { figure }
 import ./layout { Layout, Point, Shape }
 
@@ -22,8 +23,7 @@ test "any hedge is picked up by a press at either end, on either side" {
   set_time_limit(120s)
   (shape, width, height) =
     each((Shape.wide, 1280, 1400), (Shape.low, 844, 390), (Shape.tall, 390, 1400))
-  tab = open_tab("/#street-9")
-  tab.click("Turn sound off")
+  tab = open_quietly("/#street-9")
   tab.resize(width, height)
   for between in fence.all_among(5) {
     tab.click(reading.fence(between.low, between.high))

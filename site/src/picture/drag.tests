@@ -1,6 +1,7 @@
 import test_tabs { BrowserTab, css, open_blank_tab, open_tab, wait }
 import ../fence as fences { Fence }
-import ../reading { fence, figure, garden, gardens, swap }
+import ../playing { open_quietly, quiet_tab, swap }
+import ../reading { fence, figure, garden, gardens }
 import ./layout { Line, Shape }
 
 with test_tabs
@@ -94,8 +95,7 @@ test "a hedge is dragged to a side fence in the top row" {
 
 test "a hedge can be dragged to every fence, whichever way the street runs" {
   set_time_limit(120s)
-  tab = open_tab("/#street-10")
-  tab.click("Turn sound off")
+  tab = open_quietly("/#street-10")
   tab.resize(each(1280, 390), 1400)
   for high in 1..6 {
     for low in max(high - 2, 0)..high {
@@ -124,8 +124,7 @@ type Place = lawn | hedge | bare_fence | outside
 // Street 12 has a hedge between houses 0 and 1, and one to spare.
 test "a press that's let go somewhere else moves the piece that was under it, or does nothing" {
   set_time_limit(120s)
-  tab = open_tab("/#street-12")
-  tab.click("Turn sound off")
+  tab = open_quietly("/#street-12")
   in_hand = each(none, some(garden(6)), some(fence(0, 1)))
   for from in [Place.lawn, :hedge, :bare_fence] {
     // Fences take no presses while an ornament is in hand.
@@ -162,8 +161,7 @@ test "a press that's let go somewhere else moves the piece that was under it, or
 }
 
 test "a drag that begins during the trades skips them, and picks up nothing that they bring" {
-  tab = open_tab("/#street-5")
-  tab.click("Turn sound off")
+  tab = open_quietly("/#street-5")
   swap(tab, 0, 1)
   carry_gnome_to(tab, garden(3))
   wait(each(0s, 10s))
@@ -226,7 +224,7 @@ test "scrolling a phone to reach a far garden keeps the ornament in hand" {
 }
 
 fn open_on_phone(address: Str) -> BrowserTab {
-  tab = open_blank_tab()
+  tab = quiet_tab()
   tab.add_touch_screen()
   tab.resize(390, 800)
   tab.visit(address)
@@ -248,8 +246,7 @@ type Pointer = mouse | finger
 data Player { tab: BrowserTab, pointer: Pointer, layout: Layout }
 
 fn Player.new(pointer: Pointer, address: Str) -> Player {
-  tab = if pointer == :finger { open_on_phone(address) } else { open_tab(address) }
-  tab.click("Turn sound off")
+  tab = if pointer == :finger { open_on_phone(address) } else { open_quietly(address) }
   shape: Shape = if pointer == :finger { :tall } else { :wide }
   Player { tab, pointer, layout: Layout { shape, houses: tab.count(css(".lawn")) } }
 }
