@@ -1,8 +1,7 @@
 import test_tabs { BrowserTab, css, open_blank_tab, open_tab, wait }
-import ../fence as fences { Fence }
-import ../playing { open_quietly, quiet_tab, swap }
+import ../playing { open_quietly, swap }
+import ../pointing { Player, Pointer }
 import ../reading { fence, figure, garden, gardens }
-import ./layout { Line, Shape }
 
 with test_tabs
 
@@ -223,50 +222,19 @@ test "scrolling a phone to reach a far garden keeps the ornament in hand" {
   expect tab.count(css(".piece.held[data-garden='0']")) == 1 and figure(tab, "moves") == 0
 }
 
-fn open_on_phone(address: Str) -> BrowserTab {
-  tab = quiet_tab()
-  tab.add_touch_screen()
-  tab.resize(390, 800)
-  tab.visit(address)
-  tab
+// The distances in these tests are for the picture's size on a phone this tall.
+fn player_on(pointer: Pointer, address: Str) -> Player {
+  Player(pointer, address, phone_height: 800)
 }
 
 test "a click with no press picks its garden, though a finger has just dragged" {
-  tab = open_on_phone("/")
+  tab = player_on(:finger, "/").tab
   tab.finger_down(css("#garden-1 .handle"), 35.0, 35.0)
   tab.finger_move(css("h1"), 10.0, 10.0)
   tab.finger_up()
   tab.fire_event(garden(0), "click")
   expect tab.count(css(".piece.held[data-ornament=flamingo]")) == 1 and figure(tab, "moves") == 0
 }
-
-type Pointer = mouse | finger
-
-// A pointer on a street, which is given its positions in the picture's own units.
-data Player { tab: BrowserTab, pointer: Pointer, layout: Layout }
-
-fn Player.new(pointer: Pointer, address: Str) -> Player {
-  tab = if pointer == :finger { open_on_phone(address) } else { open_quietly(address) }
-  shape: Shape = if pointer == :finger { :tall } else { :wide }
-  Player { tab, pointer, layout: Layout { shape, houses: tab.count(css(".lawn")) } }
-}
-
-fn Player.press(self, at: Point) {
-  if @pointer == :finger { return @tab.finger_down(css(".board"), at.x, at.y) }
-  @tab.point_at(css(".board"), at.x, at.y)
-  @tab.pointer_down()
-}
-
-fn Player.slide(self, to: Point) {
-  if @pointer == :finger { return @tab.finger_move(css(".board"), to.x, to.y) }
-  @tab.point_at(css(".board"), to.x, to.y)
-}
-
-fn Player.let_go(self) {
-  if @pointer == :finger { @tab.finger_up() } else { @tab.pointer_up() }
-}
-
-fn Player.fence(self, low: Size, high: Size) -> Line { @layout.fence(Fence { low, high }) }
 
 // The gardens and fences that are picked.
 fn picked(tab: BrowserTab) -> Int { tab.count(css(".spot[aria-pressed=true]")) }
@@ -283,11 +251,11 @@ test "however a drag ends, it picks nothing, and the next click with no press do
     (Pointer.finger, Ending.escape),
     (Pointer.finger, Ending.interruption),
   )
-  player = Player(pointer, "/#street-12")
+  player = player_on(pointer, "/#street-12")
   tab = player.tab
-  (ornament, far_ornament) = (player.layout.ornament_spot(0), player.layout.ornament_spot(3))
+  (ornament, far_ornament) = (player.layout().ornament_spot(0), player.layout().ornament_spot(3))
   hedge = player.fence(0, 1)
-  off_the_street = player.layout.empty_corners()[0]
+  off_the_street = player.layout().empty_corners()[0]
 
   // The last is so short that the browser takes a finger's for a tap, and adds a click.
   drags: List<(Point, List<Point>)> = [
@@ -312,28 +280,8 @@ test "however a drag ends, it picks nothing, and the next click with no press do
   }
 }
 
-// Presses the middle of a target, and lets go this many pixels to the right and down.
-fn Player.slip_on(self, target: Str, x: F64, y: F64) {
-  box = @tab.bounding_box(target)
-  middle = Point { x: box.width / 2.0, y: box.height / 2.0 }
-  if @pointer == :finger {
-    @tab.finger_down(target, middle.x, middle.y)
-    @tab.finger_move(target, middle.x + x, middle.y + y)
-  } else {
-    @tab.point_at(target, middle.x, middle.y)
-    @tab.pointer_down()
-    @tab.point_at(target, middle.x + x, middle.y + y)
-  }
-
-  @let_go()
-}
-
-fn Player.tap(self, target: Str) {
-  if @pointer == :finger { @tab.tap(target) } else { @tab.click(target) }
-}
-
 test "a second tap that slips still swaps" {
-  player = Player(each(Pointer.mouse, Pointer.finger), "/#street-1")
+  player = player_on(each(Pointer.mouse, Pointer.finger), "/#street-1")
   player.tap(garden(0))
   player.slip_on(css("#garden-3 .handle"), 12.0, 0.0)
   expect gardens(player.tab) == [:fountain, :gnome, :duck, :flamingo]
@@ -341,22 +289,22 @@ test "a second tap that slips still swaps" {
 }
 
 test "a tap that slips picks up and puts down, but a drag that comes home is called off" {
-  player = Player(each(Pointer.mouse, Pointer.finger), "/#street-1")
+  player = player_on(each(Pointer.mouse, Pointer.finger), "/#street-1")
   player.slip_on(css("#garden-3 .handle"), 12.0, 0.0)
   expect player.tab.count(css(".piece.held[data-ornament=fountain]")) == 1
   player.slip_on(css("#garden-3 .handle"), 12.0, 0.0)
   expect_nothing_happened(player.tab)
 
   player.tap(garden(0))
-  player.press(player.layout.ornament_spot(3))
-  for house in [2, 3] { player.slide(player.layout.ornament_spot(house)) }
+  player.press(player.layout().ornament_spot(3))
+  for house in [2, 3] { player.slide(player.layout().ornament_spot(house)) }
   player.let_go()
   expect_nothing_happened(player.tab)
 }
 
 test "a tap that slips along a hedge picks it up" {
   (pointer, x, y) = each((Pointer.mouse, 0.0, 15.0), (Pointer.finger, 15.0, 0.0))
-  player = Player(pointer, "/#street-4")
+  player = player_on(pointer, "/#street-4")
   player.slip_on(fence(0, 2), x, y)
   expect player.tab.count(css(".hedge.held")) == 1
   player.tap(fence(0, 1))
@@ -365,23 +313,23 @@ test "a tap that slips along a hedge picks it up" {
 }
 
 // Starts over, picks `in_hand`, and presses along this path. Returns all that the page then says.
-fn Player.outcome(self, in_hand: Text?, path: [Point]) -> Text {
-  @tab.press("r")
-  if in_hand is some(piece) { @tab.press_in(piece, "enter") }
-  @press(path[0])
-  for to in path[1..] { @slide(to) }
-  @let_go()
-  expect @tab.count(css(".carried")) == 0
-  @tab.screen()
+fn outcome(player: Player, in_hand: Text?, path: [Point]) -> Text {
+  player.tab.press("r")
+  if in_hand is some(piece) { player.tab.press_in(piece, "enter") }
+  player.press(path[0])
+  for to in path[1..] { player.slide(to) }
+  player.let_go()
+  expect player.tab.count(css(".carried")) == 0
+  player.tab.screen()
 }
 
 // Street 12 has a hedge between houses 0 and 1, and one to spare. No path here scrolls a phone.
 test "a press that never leaves its place does what a still tap does, whatever is in hand" {
   set_time_limit(120s)
-  player = Player(each(Pointer.mouse, Pointer.finger), "/#street-12")
+  player = player_on(each(Pointer.mouse, Pointer.finger), "/#street-12")
   in_hand = each(none, some(garden(2)), some(garden(3)), some(fence(0, 1)))
-  (ornament, lawn) = (player.layout.ornament_spot(2), player.layout.resident_spot(2))
-  corner = player.layout.garden(2).corner().plus(6.0, 6.0)
+  (ornament, lawn) = (player.layout().ornament_spot(2), player.layout().resident_spot(2))
+  corner = player.layout().garden(2).corner().plus(6.0, 6.0)
   (hedge, bare) = (player.fence(0, 1), player.fence(2, 4))
   var paths: List<List<Point>> = [
     [ornament, ornament.plus(14.0, 0.0)],
@@ -398,15 +346,15 @@ test "a press that never leaves its place does what a still tap does, whatever i
   }
 
   for path in paths {
-    expect player.outcome(in_hand, path) == player.outcome(in_hand, path[..1])
+    expect outcome(player, in_hand, path) == outcome(player, in_hand, path[..1])
   }
 }
 
 test "Escape calls off a press that has slipped, and an interruption leaves the hand as it was" {
   (ending, still_held) = each((Ending.escape, 0), (Ending.interruption, 1))
-  player = Player(:finger, "/#street-1")
+  player = player_on(:finger, "/#street-1")
   player.tap(garden(0))
-  ornament = player.layout.ornament_spot(3)
+  ornament = player.layout().ornament_spot(3)
   player.press(ornament)
   player.slide(ornament.plus(each(14.0, -40.0), 0.0))
   expect player.tab.attribute(css(".carried use"), "href") == "#art-fountain"
@@ -423,8 +371,8 @@ test "Escape calls off a press that has slipped, and an interruption leaves the 
 
 test "a press during the trades only skips them, even if it's held until they're over" {
   set_time_limit(120s)
-  player = Player(each(Pointer.mouse, Pointer.finger), "/#street-5")
-  (ornament, lawn) = (player.layout.ornament_spot(2), player.layout.resident_spot(2))
+  player = player_on(each(Pointer.mouse, Pointer.finger), "/#street-5")
+  (ornament, lawn) = (player.layout().ornament_spot(2), player.layout().resident_spot(2))
   for at in [ornament, lawn, player.fence(0, 2).middle()] {
     for (slip, held_for) in [(20.0, 0s), (20.0, 10s), (0.0, 10s)] {
       player.tab.press("r")
@@ -441,7 +389,7 @@ test "a press during the trades only skips them, even if it's held until they're
 }
 
 test "a press that's held through a step back to a ring only skips that ring" {
-  player = Player(:mouse, "/#street-5")
+  player = player_on(:mouse, "/#street-5")
   swap(player.tab, 0, 1)
   player.tab.click("Skip")
   at = player.fence(0, 2).middle()
@@ -455,9 +403,9 @@ test "a press that's held through a step back to a ring only skips that ring" {
 type Gesture = scroll | scroll_and_back | leave_and_return | pinch | interruption
 
 test "a finger on a lawn picks nothing if it scrolls, leaves, pinches or is interrupted" {
-  player = Player(:finger, "/#street-15")
+  player = player_on(:finger, "/#street-15")
   player.tap(garden(0))
-  lawn = player.layout.resident_spot(1)
+  lawn = player.layout().resident_spot(1)
   player.press(lawn)
   match each(Gesture.scroll, :scroll_and_back, :leave_and_return, :pinch, :interruption) {
     :scroll => player.slide(lawn.plus(0.0, -50.0))
@@ -471,7 +419,7 @@ test "a finger on a lawn picks nothing if it scrolls, leaves, pinches or is inte
     :interruption => {
       player.slide(lawn.plus(50.0, 0.0))
       player.tab.cancel_touch()
-      player.press(player.layout.empty_corners()[0])
+      player.press(player.layout().empty_corners()[0])
     }
   }
 
