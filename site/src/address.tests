@@ -1,7 +1,7 @@
 import codec
 import sha256
 import test_tabs { css, open_tab }
-import ./reading { figure, gardens, ranking }
+import ./reading { figure, gardens, ranking, street_name }
 
 test "an address reads back from its slug" (address: Address) {
   expect parse(address.slug()) == address
@@ -75,7 +75,7 @@ test "the village, 100 lots, 100 days and the furthest addresses all keep their 
 test "a link opens that same street in the browser" with test_tabs {
   slug = each("lot-42", "lot-999999", "day-2027-01-09", "day-1969-12-31")
   tab = open_tab("/#{slug}")
-  name = tab.texts(css(".heading h2")).join("")
+  name = street_name(tab)
   hedge = (tab.attribute(css(".hedge"), "data-fence") else "").replace(" ", "-")
   spares = if tab.count(css("#spare")) > 0 { figure(tab, "spare") } else { 0 }
   var lines: List<Text> = ["{name}, par {figure(tab, "par")}, hedges {hedge}, {spares} spare"]

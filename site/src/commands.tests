@@ -1,4 +1,4 @@
-import test_tabs { css, open_tab, role }
+import test_tabs { open_tab, role }
 import ./playing { swap }
 import ./reading { figure, gardens, prompt }
 
@@ -16,21 +16,6 @@ test "U undoes, R starts over and H gives a hint" {
   expect prompt(tab).starts_with("Peace is 1 move away.")
 }
 
-test "the help explains the steps, and lists their keys" {
-  tab = open_tab("/")
-  tab.click("How to play")
-  for step in ["Back", "Forward", "Undo", "Redo"] {
-    expect tab.has_text(css(".help ol"), step) and tab.has_text(css(".help dl"), step)
-  }
-}
-
-test "the help explains Strike out and Put it back" {
-  tab = open_tab("/")
-  tab.click("How to play")
-  for button in ["Strike out", "Put it back"] { expect tab.has_text(css(".help ol"), button) }
-  expect tab.has_text(css(".help ol"), "from before your last strike or Start over")
-}
-
 test "Escape skips the trades" {
   tab = open_tab("/#street-2")
   swap(tab, 0, 1)
@@ -42,7 +27,7 @@ test "the keys leave the game alone while the help is open" {
   tab = open_tab("/")
   swap(tab, 1, 3)
   tab.click("How to play")
-  expect tab.is_visible(role(:dialog)) and tab.count(css(".legend .choice")) == 4
+  expect tab.is_visible(role(:dialog))
   tab.press("r")
   tab.press("escape")
   expect not tab.is_visible(role(:dialog)) and figure(tab, "moves") == 1

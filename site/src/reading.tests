@@ -41,6 +41,8 @@ pub fn figure(tab: BrowserTab, id: Str) -> Int {
   tab.texts(css("#{id}")).join("").to_int() else panic("the figure isn't a number")
 }
 
+pub fn street_name(tab: BrowserTab) -> Text { tab.texts(css(".heading h2")).join("") }
+
 pub fn prompt(tab: BrowserTab) -> Text { tab.texts(css(".prompt")).join("") }
 
 pub fn garden(house: Int) -> Text { css("#garden-{house}") }

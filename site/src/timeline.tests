@@ -20,7 +20,7 @@ test "a move with two rounds of trades makes three scenes, and only the last is 
   expect timeline.scene_number() == 1 and timeline.scene_count() == 4
 }
 
-// The ticket's row of scenes, written out on the plain model.
+// A game's row of scenes, written out on the plain model. It shares no code with Timeline.
 data Scene { street: Model, moves: Int, is_settled: Bool }
 
 fn scenes_of_move(before: Scene, move: Move) -> List<Scene> {
