@@ -2,7 +2,8 @@ import random
 import test_tabs { BrowserTab, css, open_tab, role, wait }
 import ./fence
 import ./playing {
-  exchange, open_quietly, play_and_skip, play_swaps, sign, solution_of, swap, swap_on_street_14,
+  exchange, one_of, open_quietly, play_and_skip, play_swaps, sign, solution_of, swap,
+  swap_on_street_14,
 }
 import ./reading { figure, garden, gardens, prompt, scene, verdict }
 
@@ -42,19 +43,21 @@ test "a street that's left at a ring reopens at the end of its trades, with its 
   expect scene(tab) == "1 of 1" and kept_streets(tab).is_empty()
 }
 
+type Input = step | pick_fences | pick_gardens
+
 test "after any moves and steps, a reload shows what skipping the trades would" {
   set_time_limit(120s)
   slug = each("street-12", "street-15", "day-2027-01-09")
   tab = open_quietly("/#{slug}")
   var rng = random.new(slug.size)
   for _ in 0..25 {
-    match rng.below(4) {
-      0 => tab.press(rng.sample(["left", "right", "u", "y"], 1)[0])
-      1 => for _ in 0..2 {
+    match one_of(edit rng, [Input.step, :pick_fences, :pick_gardens, :pick_gardens]) {
+      :step => tab.press(rng.sample(["left", "right", "u", "y"], 1)[0])
+      :pick_fences => for _ in 0..2 {
         on = rng.sample(fence.all_among(5), 1)[0]
         tab.press_in(reading.fence(on.low, on.high), "enter")
       }
-      else => for _ in 0..2 { tab.press_in(garden(rng.below(5)), "enter") }
+      :pick_gardens => for _ in 0..2 { tab.press_in(garden(rng.below(5)), "enter") }
     }
 
     tab.press("escape")
@@ -219,6 +222,12 @@ fn click_if_there(tab: BrowserTab, button: Str) -> Bool {
   true
 }
 
+type Deed = step | reload | strike_or_restart | swap
+
+const deeds: List<Deed> = [
+  :step, :step, :step, :step, :reload, :strike_or_restart, :strike_or_restart, :swap, :swap, :swap,
+]
+
 test "whatever two tabs do on a street, no step changes its kept moves, and any other deed decides" {
   set_time_limit(120s)
   var rng = random.new(each(0..4))
@@ -227,22 +236,22 @@ test "whatever two tabs do on a street, no step changes its kept moves, and any 
   for _ in 0..30 {
     tab = tabs[rng.below(2)]
     before = kept_moves(tab, "street-14")
-    match rng.below(10) {
-      0..=3 => {
+    match one_of(edit rng, deeds) {
+      :step => {
         tab.press(rng.sample(["left", "right", "u", "y"], 1)[0])
         expect before.is_empty() or kept_moves(tab, "street-14") == before
         tab.press("escape")
         continue
       }
-      4 => {
+      :reload => {
         tab.reload()
         continue
       }
-      5 | 6 => {
+      :strike_or_restart => {
         button = rng.sample(["Strike out move 1", "Put it back", "Start over"], 1)[0]
         if not click_if_there(tab, button) { continue }
       }
-      else => swap(tab, rng.below(4), 4 + rng.below(4))
+      :swap => swap(tab, rng.below(4), 4 + rng.below(4))
     }
 
     tab.press("escape")
@@ -251,14 +260,16 @@ test "whatever two tabs do on a street, no step changes its kept moves, and any 
   }
 }
 
+type Meanwhile = stepped | started_over | unreadable | unplayable
+
 test "a step is kept if the street has the same game, or none that can be reopened" {
   tab = open_quietly("/#street-1")
   swap(tab, 1, 3)
-  match each(0..4) {
-    0 => for key in ["u", "y"] { open_tab("/#street-1").press(key) }
-    1 => open_tab("/#street-1").press("r")
-    2 => tab.store(:local, "game/street-1", "?")
-    else =>
+  match each(Meanwhile.stepped, :started_over, :unreadable, :unplayable) {
+    :stepped => for key in ["u", "y"] { open_tab("/#street-1").press(key) }
+    :started_over => open_tab("/#street-1").press("r")
+    :unreadable => tab.store(:local, "game/street-1", "?")
+    :unplayable =>
       tab.store(:local, "game/street-1", `{"order":1,"moves":[{"swap":[1,9]}],"moves_shown":1}`)
   }
 
@@ -422,13 +433,11 @@ fn store_old_games(tab: BrowserTab, edit rng: random.Rng, count: Size) -> List<(
   var games = List<(Text, Kind)>()
   for order, lot in rng.sample(List.filled_by(count, i => i + 1), count) {
     solution = solution_of("lot-{lot}")
-    (kind, moves) = match rng.below(8) {
-      0 => (Kind.damaged, Text("?"))
-      1 => (Kind.damaged, json.encode([Move.swap(0, 0)]))
-      2 | 3 => (Kind.won, json.encode(solution))
-      else => (Kind.unfinished, json.encode(solution[..1]))
-    }
-
+    unreadable = (Kind.damaged, Text("?"))
+    unplayable = (Kind.damaged, json.encode([Move.swap(0, 0)]))
+    won = (Kind.won, json.encode(solution))
+    begun = (Kind.unfinished, json.encode(solution[..1]))
+    (kind, moves) = one_of(edit rng, [unreadable, unplayable, won, won, begun, begun, begun, begun])
     tab.store(
       :local,
       "game/lot-{lot}",

@@ -84,6 +84,8 @@ fn reach(tab: BrowserTab, moment: Moment) {
   }
 }
 
+type Deed = pick | escape | hint | open_help | click_elsewhere | follow_good_link
+
 test "at any point in a game, a bad link changes only the line, until the player does something" {
   moment = each(Moment.in_hand, :hinted, :trading, :won)
   (tab, twin) = (open_quietly("/#street-2"), open_quietly("/#street-2", browser: "twin"))
@@ -91,15 +93,15 @@ test "at any point in a game, a bad link changes only the line, until the player
   tab.visit("/#lot-4x2")
   expect prompt(tab) == no_street and tab.address() == twin.address()
   expect gardens(tab) == gardens(twin) and figure(tab, "moves") == figure(twin, "moves")
-  deed = each(0..6)
+  deed = each(Deed.pick, :escape, :hint, :open_help, :click_elsewhere, :follow_good_link)
   for it in [tab, twin] {
     match deed {
-      0 => it.press_in(garden(1), "enter")
-      1 => it.press("escape")
-      2 => it.press("h")
-      3 => it.click("How to play")
-      4 => it.click(css(".heading"))
-      else => it.visit("/#street-2.")
+      :pick => it.press_in(garden(1), "enter")
+      :escape => it.press("escape")
+      :hint => it.press("h")
+      :open_help => it.click("How to play")
+      :click_elsewhere => it.click(css(".heading"))
+      :follow_good_link => it.visit("/#street-2.")
     }
   }
 

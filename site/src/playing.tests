@@ -1,4 +1,5 @@
 // Opens tabs and plays in them, for page tests.
+import random
 import test_tabs { BrowserTab, css, open_blank_tab, wait }
 import ./address
 import ./ornament { Ornament }
@@ -18,6 +19,9 @@ pub fn open_quietly(address: Str, browser: Str = "tab") -> BrowserTab {
   tab.visit(address)
   tab
 }
+
+// Picks one at random. To make a choice likelier, list it more than once.
+pub fn one_of<T: Copy>(edit rng: random.Rng, choices: [T]) -> T { choices[rng.below(choices.size)] }
 
 pub fn solution_of(slug: Str) -> List<Move> {
   (address.parse(slug) else panic("the slug names no street")).puzzle().solution

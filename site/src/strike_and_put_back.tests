@@ -2,7 +2,7 @@
 import random
 import test_tabs { BrowserTab, css, open_tab, wait }
 import ./ornament { Ornament }
-import ./playing { exchange, open_quietly, play, play_swaps, sign, swap, swap_on_street_14 }
+import ./playing { exchange, one_of, open_quietly, play, play_swaps, sign, swap, swap_on_street_14 }
 import ./reading { fence, figure, garden, gardens, scene, tally, verdict }
 
 with test_tabs
@@ -171,6 +171,12 @@ fn view_of(tab: BrowserTab) -> (Text, List<Ornament>, List<Text>) {
   (scene(tab), gardens(tab), tab.texts(css(".gossip li p")))
 }
 
+type Deed = step_or_skip | start_over | strike | put_back | swap
+
+const mix: List<Deed> = [
+  :step_or_skip, :start_over, :start_over, :strike, :put_back, :put_back, :swap, :swap,
+]
+
 test "after any play, Put it back restores what was there before the last strike or Start over" {
   set_time_limit(120s)
   var rng = random.new(each(0..4))
@@ -178,23 +184,23 @@ test "after any play, Put it back restores what was there before the last strike
   var remembered: (Text, List<Ornament>, List<Text>)? = none
   for _ in 0..40 {
     before = view_of(tab)
-    match rng.below(8) {
-      0 => tab.press(rng.sample(["left", "right", "u", "y", "escape"], 1)[0])
-      1 | 2 => {
+    match one_of(edit rng, mix) {
+      :step_or_skip => tab.press(rng.sample(["left", "right", "u", "y", "escape"], 1)[0])
+      :start_over => {
         if not tab.is_disabled("Start over") { remembered = before }
         tab.press("r")
         expect scene(tab) == "1 of 1" and tab.stored(:local, "game/street-14") is none
       }
-      3 => if tab.is_visible("Strike out move 1") {
+      :strike => if tab.is_visible("Strike out move 1") {
         tab.click("Strike out move 1")
         remembered = before
       }
-      4 | 5 => if remembered.take() is some(expected) {
+      :put_back => if remembered.take() is some(expected) {
         tab.click("Put it back")
         wait(10s)
         expect view_of(tab) == expected and tab.stored(:local, "game/street-14") is not none
       }
-      else => {
+      :swap => {
         tab.press("escape")
         swap(tab, rng.below(4), 4 + rng.below(4))
         remembered = none

@@ -2,7 +2,7 @@
 // with none of the game's own code.
 import random
 import test_tabs { BoundingBox, BrowserTab, css, open_tab, wait }
-import ../playing { open_quietly, swap }
+import ../playing { one_of, open_quietly, swap }
 import ../reading { arrows, figure, gardens, ranking }
 
 with test_tabs
@@ -61,16 +61,18 @@ fn watch_the_trades(tab: BrowserTab, rankings: [List<Text>]) -> Int {
   }
 }
 
+type Deed = undo | hedge | swap
+
 fn make_a_random_move(tab: BrowserTab, edit rng: random.Rng) {
-  match rng.below(6) {
-    0 => tab.press("u")
-    1 | 2 => {
+  match one_of(edit rng, [Deed.undo, :hedge, :hedge, :swap, :swap, :swap]) {
+    :undo => tab.press("u")
+    :hedge => {
       fences = fence.all_among(8).map(it => "fence-{it.low}-{it.high}")
       hedges = fences.filter(id => tab.name_of(css("#{id}")).starts_with("Hedge"))
       if rng.chance(0.6) { tab.click(css("#{hedges[rng.below(hedges.size)]}")) }
       tab.click(css("#{fences[rng.below(fences.size)]}"))
     }
-    else => swap(tab, rng.below(8), rng.below(8))
+    :swap => swap(tab, rng.below(8), rng.below(8))
   }
 }
 
