@@ -73,10 +73,7 @@ test "the last 30 unfinished games are kept, and opening a street doesn't count"
   move_on_lots(tab, 1, 31)
   tab.visit("/#lot-32")
   tab.reload()
-  for (lot, moves) in [(1, 0), (2, 1), (31, 1)] {
-    tab.visit("/#lot-{lot}")
-    expect figure(tab, "moves") == moves
-  }
+  for (lot, moves) in [(1, 0), (2, 1), (31, 1)] { expect moves_on(tab, "lot-{lot}") == moves }
 
   // A step makes lot 2 the newest, but a hint or a step with nowhere to go leaves lot 3 the oldest.
   for (lot, key) in [(2, "left"), (3, "h"), (3, "right")] {
@@ -101,6 +98,11 @@ fn scene_on(tab: BrowserTab, slug: Str) -> Text {
   scene(tab)
 }
 
+fn moves_on(tab: BrowserTab, slug: Str) -> Int {
+  tab.visit("/#{slug}")
+  figure(tab, "moves")
+}
+
 test "thirty won games don't push out an unfinished one" {
   set_time_limit(240s)
   tab = open_quietly("/#street-14")
@@ -119,16 +121,12 @@ test "a game that's just been won stays, but is the next to make way" {
   swap(tab, 0, 3)
   tab.reload()
   expect verdict(tab).contains("Gold.")
-  for (lot, moves) in [(1, 0), (2, 1)] {
-    tab.visit("/#lot-{lot}")
-    expect figure(tab, "moves") == moves
-  }
+  for (lot, moves) in [(1, 0), (2, 1)] { expect moves_on(tab, "lot-{lot}") == moves }
 
   tab.visit("/#street-14")
   swap_on_street_14(tab, to: 1)
   expect scene_on(tab, "street-1") == "1 of 1"
-  tab.visit("/#lot-2")
-  expect figure(tab, "moves") == 1 and sign(tab, "street-1") == "par 1 · best 1"
+  expect moves_on(tab, "lot-2") == 1 and sign(tab, "street-1") == "par 1 · best 1"
 }
 
 test "Strike out and Put it back each make a game the newest" {
@@ -143,6 +141,31 @@ test "Strike out and Put it back each make a game the newest" {
   move_on_lots(other, 30, 30)
   expect kept_streets(tab).size == 30 and not kept_streets(tab).has("lot-1")
   expect figure(open_tab("/#street-1"), "moves") == moves
+}
+
+test "a step that isn't kept doesn't make the street's game newer" {
+  set_time_limit(120s)
+  (first, second) = (open_quietly("/#street-1"), open_tab("/#street-1"))
+  exchange(first, :gnome, :fountain)
+  exchange(second, :flamingo, :gnome)
+  move_on_lots(second, 1, 29)
+  first.click("Back")
+  move_on_lots(second, 30, 30)
+  first.reload()
+  expect scene(first) == "1 of 1" and moves_on(second, "lot-1") == 1
+}
+
+test "a game that's put back after Start over needs a place among the 30 again" {
+  set_time_limit(120s)
+  first = open_quietly("/#street-1")
+  exchange(first, :gnome, :fountain)
+  first.press("r")
+  second = open_tab("/")
+  move_on_lots(second, 1, 30)
+  first.click("Put it back")
+  first.reload()
+  expect scene(first) == "2 of 2" and kept_streets(first).size == 30
+  expect moves_on(second, "lot-1") == 0 and moves_on(second, "lot-2") == 1
 }
 
 test "two tabs keep each other's games, and damage to one leaves the other" {
@@ -421,8 +444,7 @@ test "games that can't make enough room for a result are put back, and the page 
   swap(tab, 0, 3)
   expect tab.has_text(role(:alert), "Your changes couldn't be saved on this device.")
   expect kept_streets(tab) == ["lot-1", "lot-2", "lot-3", "street-1"]
-  tab.visit("/#lot-1")
-  expect figure(tab, "moves") == 1
+  expect moves_on(tab, "lot-1") == 1
 }
 
 type Kind = damaged | won | unfinished

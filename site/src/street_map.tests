@@ -134,3 +134,23 @@ test "on a phone, the next street begins at the top of the page" {
   tab.click("Next street")
   expect tab.bounding_box(css("h1")).y >= 0.0
 }
+
+test "the title, the caption and the map say which street is open" {
+  tab = open_quietly("/#street-1")
+  expect tab.title() == "Gnome Close · Greener Over the Fence" and caption(tab) == "Street 1 of 15"
+  expect current_streets(tab) == ["Gnome Close"]
+  tab.visit("/#lot-42")
+  expect tab.title() == "Snoop Terrace · Greener Over the Fence"
+  expect caption(tab) == "Surprise street, lot 42" and current_streets(tab).is_empty()
+  tab.visit("/#day-2027-01-09")
+  expect caption(tab) == "Street of the day, 2027-01-09"
+}
+
+fn caption(tab: BrowserTab) -> Text { tab.texts(css(".heading small")).join("") }
+
+fn current_streets(tab: BrowserTab) -> List<Text> {
+  tab.click("Streets")
+  names = tab.texts(css(".sign[aria-current] strong"))
+  tab.click("Close")
+  names
+}

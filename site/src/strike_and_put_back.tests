@@ -283,3 +283,18 @@ test "a double click strikes out one move" {
   tab.double_click("Strike out move 1")
   expect figure(tab, "moves") == 2 and tab.is_visible("Put it back")
 }
+
+test "Start over in the middle of the trades is put back at that scene, and the trades stay stopped" {
+  tab = open_quietly("/#street-8")
+  exchange(tab, :globe, :duck)
+  wait(1800ms)
+  expect scene(tab) == "3 of 5"
+  tab.press("r")
+  expect tab.is_visible("Nothing yet, but the curtains are twitching.")
+  tab.click("Put it back")
+  expect scene(tab) == "3 of 5"
+  wait(10s)
+  expect scene(tab) == "3 of 5"
+  tab.reload()
+  expect scene(tab) == "5 of 5" and verdict(tab).contains("Gold.")
+}

@@ -1,5 +1,7 @@
 import test_tabs { css, open_tab, wait }
-import ./playing { make_move, open_quietly, places_of, play, play_swaps, solution_of, swap }
+import ./playing {
+  exchange, make_move, open_quietly, places_of, play, play_swaps, solution_of, swap,
+}
 import ./reading { figure, garden, scene, verdict }
 import ./village
 
@@ -11,6 +13,16 @@ test "a win over par earns silver, and says what gold takes" {
   expect verdict(tab) == "Peace in 3 moves! Silver. Win in 1 move for gold."
   tab.click("Undo")
   expect verdict(tab) == "" and not tab.is_visible("Next street")
+}
+
+test "a long win earns bronze, and petals fall only while it's shown" {
+  tab = open_quietly("/#street-1")
+  for _ in 0..4 { exchange(tab, :gnome, :fountain) }
+  exchange(tab, :flamingo, :fountain)
+  expect verdict(tab) == "Peace in 5 moves! Bronze. Win in 1 move for gold."
+  expect tab.count(css(".petals i")) > 0
+  tab.click("Undo")
+  expect tab.count(css(".petals i")) == 0
 }
 
 test "the win isn't announced until the last ring has traded" {
@@ -109,6 +121,23 @@ test "no step gives the focus to the way out, but the next move that wins does" 
       tab.press("u")
     }
   }
+}
+
+test "Next street takes the focus after Put it back, a reload or Skip, but not after a step" {
+  tab = open_quietly("/#street-1")
+  exchange(tab, :flamingo, :fountain)
+  tab.press("r")
+  tab.click("Put it back")
+  expect tab.is_focused("Next street")
+  for key in ["u", "y"] { tab.press(key) }
+  expect tab.is_visible("Next street") and not tab.is_focused("Next street")
+  tab.reload()
+  expect tab.is_focused("Next street")
+
+  tab.visit("/#street-2")
+  exchange(tab, :flamingo, :gnome)
+  tab.click("Skip")
+  expect tab.is_focused("Next street")
 }
 
 test "the whole village can be won in par, one street after another" {

@@ -1,7 +1,7 @@
 import test_tabs { BrowserTab, css, open_tab }
 import ../fence
 import ../playing { open_quietly }
-import ../reading { figure }
+import ../reading { figure, garden, prompt }
 import ./layout { Layout, Point, Shape }
 
 with test_tabs
@@ -49,4 +49,17 @@ test "a fence that meets a hedge takes a press just clear of it" {
   tab = open_tab("/#street-12")
   press_at(tab, at)
   expect tab.count(css(".hedge[data-fence='{raised}']")) == 1
+}
+
+test "a plus sign marks each fence that a hedge could go to" {
+  tab = open_quietly("/#street-3")
+  plus_sign = css(".opening")
+  expect tab.count(plus_sign) == 3
+  tab.click(garden(0))
+  expect tab.count(css(".held[data-ornament=gnome]")) == 1 and tab.count(plus_sign) == 0
+  tab.click(garden(0))
+  tab.click("Fence between Ms. Abara and Mrs. Pym")
+  expect tab.count(css(".hedge")) == 1 and tab.count(plus_sign) == 0
+  tab.click("Hedge between Ms. Abara and Mrs. Pym")
+  expect tab.count(plus_sign) == 2 and prompt(tab) == "Pick a bare fence to move this hedge to."
 }

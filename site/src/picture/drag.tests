@@ -1,7 +1,7 @@
 import test_tabs { BrowserTab, css, open_blank_tab, open_tab, wait }
-import ../playing { open_quietly, swap }
+import ../playing { exchange, open_quietly, swap }
 import ../pointing { Player, Pointer }
-import ../reading { fence, figure, garden, gardens }
+import ../reading { fence, figure, garden, gardens, scene }
 
 with test_tabs
 
@@ -45,6 +45,21 @@ test "Escape calls off a drag" {
   tab.press("escape")
   tab.pointer_up()
   expect_nothing_happened(tab)
+}
+
+test "a right click picks nothing, and R calls off a drag as it starts over" {
+  tab = open_quietly("/#street-1")
+  tab.right_click(garden(0))
+  expect_nothing_happened(tab)
+  exchange(tab, :gnome, :fountain)
+  tab.hover(garden(0))
+  tab.pointer_down()
+  tab.hover(garden(2))
+  expect tab.attribute(css(".carried use"), "href") == "#art-flamingo"
+  tab.press("r")
+  tab.pointer_up()
+  expect_nothing_happened(tab)
+  expect scene(tab) == "1 of 1" and tab.is_visible("Put it back")
 }
 
 test "a drag replaces whatever a click had picked up" {
@@ -397,7 +412,7 @@ test "a press that's held through a step back to a ring only skips that ring" {
   player.tab.press("left")
   player.slide(at.plus(20.0, 0.0))
   player.let_go()
-  expect reading.scene(player.tab) == "3 of 3" and player.tab.count(css(".hedge")) == 0
+  expect scene(player.tab) == "3 of 3" and player.tab.count(css(".hedge")) == 0
 }
 
 type Gesture = scroll | scroll_and_back | leave_and_return | pinch | interruption
