@@ -3,6 +3,7 @@ import icons { Icon }
 import widgets/tooltips
 import ./commands
 import ./help { Help }
+import ./keeping
 import ./kept
 import ./panel { Gossip, Heading, Tally, Toolbar }
 import ./picture/board { Board }
@@ -24,12 +25,15 @@ claim never uses Storage.set except [progress.record, kept.write, sound.toggle]
 claim never uses progress.record except [session.play, session.strike_out]
 
 // Only a move, a strike or Put it back keeps its game without asking what's there already.
-claim never uses kept.keep except [
+claim never uses keeping.keep except [
   session.play,
   session.strike_out,
   session.put_back,
-  kept.keep_step,
+  keeping.keep_step,
 ]
+
+// Nothing goes around that to store a game.
+claim never uses kept.store except [keeping.keep]
 
 // app.css stacks the page in one column at the same width and height.
 fn shape_for_window() -> Shape {

@@ -2,7 +2,7 @@
 import widgets/dialog
 import widgets/shortcuts
 import ./commands
-import ./kept
+import ./making_way
 import ./ornament { Ornament }
 import ./outlook { Feeling }
 import ./picture/house { Choice }
@@ -41,7 +41,7 @@ pub view Help(on.close) {
       </li>
       <li>
         <strong>"You can come back later. "</strong>
-        "This browser keeps your games on up to {kept.most_games} streets, each at the scene where you left it. Won games make way before unfinished ones, oldest first."
+        "This browser keeps your games on up to {making_way.most_games} streets, each at the scene where you left it. Won games make way before unfinished ones, oldest first."
       </li>
     </ol>
     <h3>"Each house shows its ranking, best first"</h3>

@@ -3,7 +3,7 @@ import json { Json }
 import storage
 import ./address { Address }
 import ./game { Game }
-import ./kept
+import ./making_way
 import ./puzzle { believable, best_after }
 import ./village
 
@@ -64,7 +64,7 @@ pub fn record(address: Address, game: Game, par: Int) {
   // The map never shows a surprise again, so its result would only take up room.
   if address is :surprise(_) { return }
   @scores.push(Score { slug: address.slug(), moves: game.turns.size, par })
-  if not save() { kept.make_room(address, () => save()) }
+  if not save() { making_way.for_a_result(address, () => save()) }
 }
 
 fn save() -> Bool {

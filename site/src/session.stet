@@ -5,6 +5,7 @@ import ./cast
 import ./game { Game }
 import ./hand { Spot }
 import ./hints { Hint }
+import ./keeping
 import ./kept
 import ./progress
 import ./sound
@@ -148,8 +149,8 @@ fn play(move: Move) {
 // The result goes first, so that it has the first claim on any room.
 fn save_new_game() {
   if @timeline.game.is_won() { progress.record(@location, @timeline.game, @puzzle.par()) }
-  if @timeline.game.turns.is_empty() { return kept.forget(@location) }
-  kept.keep(@location, @timeline)
+  if @timeline.game.turns.is_empty() { return kept.forget(@location.slug()) }
+  keeping.keep(@location, @timeline)
 }
 
 action show_trades() {
@@ -187,7 +188,7 @@ pub fn take_step(step: Step) {
   leave_scene()
   @timeline.step(step)
   @has_stepped_to_win = @is_won
-  kept.keep_step(@location, @timeline)
+  keeping.keep_step(@location, @timeline)
 }
 
 // Moves count from 1, as they do in the gossip.
@@ -209,7 +210,7 @@ pub fn put_back() {
   before = @remembered.take() else return
   leave_scene()
   @timeline = before.timeline
-  kept.keep(@location, @timeline)
+  keeping.keep(@location, @timeline)
 }
 
 pub fn start_over() {
@@ -221,7 +222,7 @@ pub fn start_over() {
   leave_scene()
   if before.game.turns.is_empty() { return }
   @timeline = Timeline(Game(@puzzle.street))
-  kept.forget(@location)
+  kept.forget(@location.slug())
   @remembered = Remembered { timeline: before }
 }
 
