@@ -1,4 +1,4 @@
-// Finds things on the page and reads them back, for page tests. Nothing here changes the page.
+// Reads back what the page shows and stores, for page tests. Nothing here changes either.
 import test_tabs { BrowserTab, css }
 import ./ornament { Ornament }
 
@@ -59,4 +59,9 @@ pub fn verdict(tab: BrowserTab) -> Text { tab.texts(css(".verdict p")).join("") 
 // The scene, the moves and the green households.
 pub fn tally(tab: BrowserTab) -> (Text, Int, Int) {
   (scene(tab), figure(tab, "moves"), figure(tab, "green"))
+}
+
+// The streets whose games the browser has kept.
+pub fn kept_streets(tab: BrowserTab) -> List<Text> {
+  tab.stored_keys(:local).filter_map(key => Text(try key.strip_prefix("game/")))
 }
