@@ -1,7 +1,8 @@
 // What the page does with a link that's damaged, or that names no street.
 import test_tabs { BrowserTab, css, open_blank_tab, open_tab, wait }
 import ./playing { open_quietly, play, swap }
-import ./reading { figure, garden, gardens, prompt, street_name }
+import ./pointing { Player }
+import ./reading { fence, figure, garden, gardens, prompt, street_name }
 
 with test_tabs
 
@@ -118,4 +119,54 @@ test "the message about a link outlasts the trades, and comes back for the same 
     tab.press("escape")
     expect prompt(tab) != no_street
   }
+}
+
+test "each shortcut and button ends the message about a link, even a step with nowhere to go" {
+  tab = open_quietly("/#street-1")
+  for key in ["left", "right", "u", "y", "r"] {
+    tab.visit("/#street-99")
+    tab.press("x")
+    expect prompt(tab) == no_street
+    tab.press(key)
+    expect prompt(tab) != no_street
+  }
+
+  swap(tab, 1, 3)
+  for button in ["Undo", "Redo", "Hint", "Strike out move 1", "Put it back", "Start over"] {
+    tab.visit("/#street-99")
+    expect prompt(tab) == no_street
+    tab.click(button)
+    expect prompt(tab) != no_street
+  }
+
+  tab.visit("/#street-99")
+  tab.visit("/#street-2")
+  expect prompt(tab) != no_street
+}
+
+// A finger that drags sends no click.
+test "both ends of a drag end the message about a link" {
+  player = Player(:finger, "/#street-1")
+  tab = player.tab
+  tab.visit("/#street-99")
+  player.press(player.layout().ornament_spot(1))
+  player.slide(player.layout().ornament_spot(3))
+  expect prompt(tab) != no_street
+  tab.visit("/#street-99")
+  expect prompt(tab) == no_street and tab.count(css(".carried")) == 1
+  if each(true, false) { player.let_go() } else { tab.cancel_touch() }
+  expect prompt(tab) != no_street
+}
+
+test "the message that there's no spare hedge outlasts a good link, but not a bad one" {
+  tab = open_quietly("/#street-4")
+  invitation = prompt(tab)
+  tab.click(fence(0, 1))
+  tab.visit("/#street-4.")
+  tab.press("left")
+  tab.click(css(".heading"))
+  expect prompt(tab).starts_with("There's no spare hedge.")
+  tab.visit("/#street-99")
+  tab.click(css(".heading"))
+  expect prompt(tab) == invitation
 }
