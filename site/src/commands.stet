@@ -19,6 +19,7 @@ var listener = shortcuts.Listener()
 
 pub fn press(event: KeyEvent) {
   pressed = @listener.press(event, all) else return
+  session.forget_bad_link()
   match pressed {
     :step(step) => session.take_step(step)
     :start_over => session.start_over()

@@ -100,7 +100,7 @@ view GossipButton(children: view(), on.press, ...button) {
 pub view Toolbar() {
   <div class="toolbar">
     <div role="status" class="prompt">
-      if session.is_won and session.notice is none { <Verdict/> } else { {prompt.text()} }
+      if session.is_won and not session.is_link_bad { <Verdict/> } else { {prompt.text()} }
     </div>
     if session.is_ring_waiting {
       <button class="ghost skip" on.click={session.skip_trades()}>

@@ -5,7 +5,7 @@ import ./street { Move, Street }
 import ./words
 
 pub fn text() -> Text {
-  if session.notice == some(:no_street) { return "That link names no street." }
+  if session.is_link_bad { return "That link names no street." }
   street = session.shown
   match street.rings() {
     [] => {}
@@ -13,7 +13,7 @@ pub fn text() -> Text {
     rings => return "{rings.size} rings have closed, and they all trade at once!"
   }
 
-  if session.notice == some(:no_hedge) {
+  if session.lacks_hedge {
     return "There's no spare hedge. Pick up one that's standing first."
   }
 

@@ -15,17 +15,19 @@ import ./timeline { Step, Timeline }
 // Long enough for the ornaments to land, and for the next ring to be seen before it trades.
 const stage_time = 1700ms
 
-// Something to tell the player, until they next do anything.
-pub type Notice = no_hedge | no_street
-
 pub var location = address.parse(router.fragment()) else progress.first_unwon()
 pub var puzzle = @location.puzzle()
 
 // A move's scenes are all there at once, and are then shown one by one.
 pub var timeline = game_on(@location, @puzzle.street)
 pub var held: Spot? = none
-pub var notice: Notice? = none
 pub var hint: Hint? = none
+
+// Whether the last pick was a bare fence, with no hedge to put on it.
+pub var lacks_hedge = false
+
+// Whether the line says that a link named no street.
+pub var is_link_bad = false
 
 // Whether the last step reached a win, and nothing has been done since.
 pub var has_stepped_to_win = false
@@ -65,68 +67,79 @@ fn game_on(address: Address, opening: Street) -> Timeline {
 task follow_address {
   restart on router.fragment()
 
+  // Putting the address right runs this again, which has to leave the message alone.
   link = router.fragment()
+  if link == @location.slug() { return }
   requested = if link.is_empty() { some(progress.first_unwon()) } else { address.parse(link) }
-  if requested is some(wanted) and wanted != @location {
-    leave_scene()
-    @location = wanted
-    @puzzle = wanted.puzzle()
-    @timeline = game_on(wanted, @puzzle.street)
-    @remembered = none
-    Window.scroll("html", 0, 0)
+  @is_link_bad = requested is none
+  match requested {
+    some(wanted) => if wanted != @location { open_street(wanted) }
+    none => @lacks_hedge = false
   }
 
-  // Putting the address right runs this again, which has to leave the notice alone.
-  if link == @location.slug() { return }
-  if requested is none { @notice = :no_street } else { forget_bad_link() }
-
   // With its street in the address, a reload stays on it even once it's won.
-  router.replace("#{@location.slug()}")
+  if link != @location.slug() { router.replace("#{@location.slug()}") }
 }
 
-// Even a click that leaves the game alone, such as one that opens the map, is doing something.
-task await_click {
-  run while @notice == some(:no_street)
-
-  await Window.wait_for(["click"])
-  forget_bad_link()
-}
-
-fn forget_bad_link() {
-  if @notice == some(:no_street) { @notice = none }
+fn open_street(wanted: Address) {
+  leave_scene()
+  @location = wanted
+  @puzzle = wanted.puzzle()
+  @timeline = game_on(wanted, @puzzle.street)
+  @remembered = none
+  Window.scroll("html", 0, 0)
 }
 
 pub fn open_a_surprise() {
   router.push("#{Address.surprise(1 + Random.below(address.last_lot)).slug()}")
 }
 
-pub fn choose(spot: Spot) {
+// The message goes with any click (`await_click`), pick (`begin_pick`) or shortcut (commands.stet).
+pub fn forget_bad_link() { @is_link_bad = false }
+
+task await_click {
+  run while @is_link_bad
+
+  await Window.wait_for(["click"])
+  forget_bad_link()
+}
+
+// A pick is a tap, a key on a garden or a fence, or either end of a drag. Returns false if it can
+// do no more here.
+fn begin_pick() -> Bool {
   forget_bad_link()
 
   // The player picked this on a street that's about to change, so it only hurries the trades along.
-  if @is_ring_waiting { return skip_trades() }
-  if @is_won { return }
+  if @is_ring_waiting {
+    skip_trades()
+    return false
+  }
+
+  not @is_won
+}
+
+pub fn choose(spot: Spot) {
+  if not begin_pick() { return }
   response = hand.respond(@shown, @held, spot)
   put_down()
   match response {
     :pick_up => @held = spot
     :put_down => {}
     :play(move) => play(move)
-    :no_hedge => @notice = :no_hedge
+    :no_hedge => @lacks_hedge = true
   }
 }
 
-// Starts a drag, if there's a piece here. Like a click, it only hurries any trades along.
+// Starts a drag, if there's a piece here.
 pub fn pick_up(spot: Spot) {
-  forget_bad_link()
-  if @is_ring_waiting { return skip_trades() }
-  if @is_won or not hand.has_piece(@shown, spot) { return }
+  if not begin_pick() or not hand.has_piece(@shown, spot) { return }
   put_down()
   @held = spot
 }
 
 // Ends a drag. Unless the drop makes a move, the piece goes back where it was.
 pub fn drop_on(spot: Spot?) {
+  if not begin_pick() { return }
   response = spot.map(it => hand.respond(@shown, @held, it))
   put_down()
   if response is some(:play(move)) { play(move) }
@@ -134,7 +147,7 @@ pub fn drop_on(spot: Spot?) {
 
 pub fn put_down() {
   @held = none
-  @notice = none
+  @lacks_hedge = false
 }
 
 fn play(move: Move) {
@@ -184,7 +197,7 @@ pub fn ask_for_hint() {
 }
 
 pub fn take_step(step: Step) {
-  if not @timeline.can_step(step) { return forget_bad_link() }
+  if not @timeline.can_step(step) { return }
   leave_scene()
   @timeline.step(step)
   @has_stepped_to_win = @is_won

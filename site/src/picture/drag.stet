@@ -163,7 +163,7 @@ pub fn click(spot: Spot, event: PointerEvent) {
 // Puts a carried piece back. If it never left its place, the hand is again as it was before.
 fn put_back() {
   if @position is none { return }
-  session.put_down()
+  session.drop_on(none)
   if @press is some(current) and current.course == :slipping and current.held_before is some(spot) {
     session.pick_up(spot)
   }
