@@ -29,7 +29,8 @@ pub var lacks_hedge = false
 // Whether the line says that a link named no street.
 pub var is_link_bad = false
 
-// Whether the last step reached a win, and nothing has been done since.
+// Whether it was a step that brought on the win that's shown. This is only for victory.stet, which
+// then leaves the focus alone.
 pub var has_stepped_to_win = false
 
 // The game and the scene from before the last strike or Start over. `moves_left_out` counts the
@@ -82,11 +83,9 @@ task follow_address {
 }
 
 fn open_street(wanted: Address) {
-  leave_scene()
   @location = wanted
   @puzzle = wanted.puzzle()
-  @timeline = game_on(wanted, @puzzle.street)
-  @remembered = none
+  replace_game(game_on(wanted, @puzzle.street))
   Window.scroll("html", 0, 0)
 }
 
@@ -150,22 +149,6 @@ pub fn put_down() {
   @lacks_hedge = false
 }
 
-fn play(move: Move) {
-  if not @timeline.play(move) { return }
-  @hint = none
-  @remembered = none
-  sound.play(:move)
-  save_new_game()
-  show_trades()
-}
-
-// The result goes first, so that it has the first claim on any room.
-fn save_new_game() {
-  if @timeline.game.is_won() { progress.record(@location, @timeline.game, @puzzle.par()) }
-  if @timeline.game.turns.is_empty() { return kept.forget(@location.slug()) }
-  keeping.keep(@location, @timeline)
-}
-
 action show_trades() {
   restart if running
 
@@ -204,26 +187,42 @@ pub fn take_step(step: Step) {
   keeping.keep_step(@location, @timeline)
 }
 
+// The four ways to change the game all go in one order, and leave out only what doesn't apply:
+// 1. Replace the game.
+// 2. Record a win, if a move or a strike earned it. It has the first claim on any room.
+// 3. Keep the game, or forget it.
+// 4. Show the trades, or celebrate.
+// 5. Remember what a strike or Start over took away.
+fn play(move: Move) {
+  var next = copy @timeline
+  if not next.play(move) { return }
+  sound.play(:move)
+  replace_game(next)
+  record_any_win()
+  keep_game()
+  show_trades()
+}
+
 // Moves count from 1, as they do in the gossip.
 pub fn strike_out(number: Int) {
   claim @remembered is some(it) and identical(it.timeline, old @timeline)
 
   before = copy @timeline
-  leave_scene()
-  @timeline = before.without(number - 1)
-  save_new_game()
+  replace_game(before.without(number - 1))
+  record_any_win()
+  keep_game()
   celebrate()
   left_out = before.game.turns.size - 1 - @timeline.game.turns.size
   @remembered = Remembered { timeline: before, moves_left_out: left_out }
 }
 
+// This earns no result and no chime, since any win that it restores was made earlier.
 pub fn put_back() {
   claim if old @remembered is some(before) { identical(@timeline, before.timeline) }
 
   before = @remembered.take() else return
-  leave_scene()
-  @timeline = before.timeline
-  keeping.keep(@location, @timeline)
+  replace_game(before.timeline)
+  keep_game()
 }
 
 pub fn start_over() {
@@ -231,13 +230,31 @@ pub fn start_over() {
     @remembered is some(it) and identical(it.timeline, old @timeline)
   }
 
+  // With no moves there's no game to replace, so R only clears the hand and the hint.
+  if not @can_start_over { return leave_scene() }
   before = copy @timeline
-  leave_scene()
-  if before.game.turns.is_empty() { return }
-  @timeline = Timeline(Game(@puzzle.street))
-  kept.forget(@location.slug())
+  replace_game(Timeline(Game(@puzzle.street)))
+  forget_game()
   @remembered = Remembered { timeline: before }
 }
+
+// Whatever could be put back belonged to the game that's replaced, and goes with it.
+fn replace_game(take next: Timeline) {
+  leave_scene()
+  @timeline = next
+  @remembered = none
+}
+
+fn record_any_win() {
+  if @timeline.game.is_won() { progress.record(@location, @timeline.game, @puzzle.par()) }
+}
+
+// A strike can leave a game with no moves, which isn't worth a place.
+fn keep_game() {
+  if @timeline.game.turns.is_empty() { forget_game() } else { keeping.keep(@location, @timeline) }
+}
+
+fn forget_game() { kept.forget(@location.slug()) }
 
 // Drops everything that belongs to the street as it's shown now.
 fn leave_scene() {
