@@ -48,7 +48,7 @@ var shape = shape_for_window()
 
 fn close_dialog() {
   @open_dialog = none
-  second_press.ignore()
+  second_press.ignore_after_this_click()
 }
 
 task follow_window {

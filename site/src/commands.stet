@@ -30,8 +30,3 @@ pub fn press(event: KeyEvent) {
     }
   }
 }
-
-// Keeps a key that's held down from pressing a button or a link.
-pub fn ignore_repeat(event: KeyEvent) {
-  if event.repeat and (event.key == "Enter" or event.key == " ") { event.prevent_default() }
-}

@@ -1,8 +1,8 @@
 // The words and buttons around the picture.
 import icons { Icon }
-import ./commands { ignore_repeat }
 import ./gossip
 import ./prompt
+import ./repeats
 import ./session
 import ./timeline { Step }
 import ./victory { NextStreet, Verdict }
@@ -89,8 +89,8 @@ view PutBack() {
 view GossipButton(children: view(), on.press, ...button) {
   <button
     class="small"
-    on.keydown={ignore_repeat(event)}
-    on.click={if event.click_count <= 1 { on.press() }}
+    on.keydown={repeats.ignore_held_key(event)}
+    on.click={if repeats.is_first_click(event) { on.press() }}
     ...
   >
     children()

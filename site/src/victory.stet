@@ -1,8 +1,8 @@
 // What's shown once nobody is green.
 import icons { Icon }
-import ./commands { ignore_repeat }
 import ./picture/rosette { Prize }
 import ./puzzle { rosette_for }
+import ./repeats
 import ./second_press
 import ./session
 
@@ -33,8 +33,8 @@ pub view NextStreet() {
       class="button primary"
       href="#{next.slug()}"
       autofocus={@takes_focus}
-      on.keydown={ignore_repeat(event)}
-      on.click={second_press.ignore()}
+      on.keydown={repeats.ignore_held_key(event)}
+      on.click={second_press.ignore_after_this_click()}
     >
       <Icon name={icons.arrow_right}/>"Next street"
     </a>
@@ -42,10 +42,10 @@ pub view NextStreet() {
     <button
       class="primary"
       autofocus={@takes_focus}
-      on.keydown={ignore_repeat(event)}
+      on.keydown={repeats.ignore_held_key(event)}
       on.click={
         session.open_a_surprise()
-        second_press.ignore()
+        second_press.ignore_after_this_click()
       }
     >
       <Icon name={icons.dices}/>"Surprise me"

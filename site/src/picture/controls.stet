@@ -2,6 +2,7 @@
 // through.
 import ../fence { Fence }
 import ../hand { Spot }
+import ../repeats
 import ../session
 import ../words
 import ./attention
@@ -105,8 +106,8 @@ view Button(layout: Layout, spot: Spot, children: view(), ...g) {
     on.blur={attention.look_away(spot)}
     on.click={drag.click(spot, event)}
     // A win moves the focus, and the browser would press whatever had it next.
-    on.keydown.enter.prevent={if not event.repeat { session.choose(spot) }}
-    on.keydown.space.prevent={if not event.repeat { session.choose(spot) }}
+    on.keydown.enter.prevent={if repeats.is_new_key(event) { session.choose(spot) }}
+    on.keydown.space.prevent={if repeats.is_new_key(event) { session.choose(spot) }}
     ...
   >
     children()
