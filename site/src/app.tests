@@ -1,6 +1,8 @@
-import test_tabs { BoundingBox, BrowserTab, css, open_tab }
+import test_tabs { BoundingBox, BrowserTab, css, open_tab, wait }
 import ./playing { make_move, open_quietly, swap }
-import ./reading { arrows, fence, figure, garden, gardens, marked, prompt, ranking, verdict }
+import ./reading {
+  arrows, fence, figure, garden, gardens, marked, prompt, ranking, street_name, verdict,
+}
 import ./village
 
 with test_tabs
@@ -13,6 +15,20 @@ test "the first street shows who has what, and who wants what" {
   expect marked(tab, 0, "owned") == [:flamingo] and marked(tab, 0, "scorned") == [:duck]
   expect arrows(tab) == [(0, 1), (3, 1)]
   expect figure(tab, "green") == 2 and tab.count(css(".neighbor.green")) == 2
+}
+
+test "the example in the README wins street 5" {
+  tab = open_quietly("/#street-5")
+  expect street_name(tab) == "Curtain Twitch Court"
+  expect figure(tab, "green") == 3 and figure(tab, "par") == 2
+  for name in ["Rev. Quill", "Ms. Abara"] { tab.click("{name}'s garden") }
+  expect tab.is_visible("You swapped Rev. Quill's flamingo and Ms. Abara's gnome.")
+  expect figure(tab, "green") == 4 and arrows(tab, ".on-ring").size == 4
+  wait(2s)
+  obi = tab.attribute("Mr. Obi's garden", "aria-description") else ""
+  expect figure(tab, "green") == 1 and obi.contains("points at Ms. Abara's gnome")
+  tab.click("Fence between Ms. Abara and Mr. Obi")
+  expect verdict(tab) == "Peace in 2 moves! Gold. It can't be done in fewer."
 }
 
 test "two gardens swap their ornaments, and Undo swaps them back" {
